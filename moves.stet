@@ -1,0 +1,17 @@
+// What a patrol read found, and what became of the move that it led to.
+
+pub type Block = Int
+
+// Changes each time its block is erased, and never returns to an earlier value.
+pub type Generation = Int
+
+// The result of one patrol read. Blocks wear differently, so each reading has its own threshold.
+pub data Reading { block: Block, generation: Generation, corrected_bits: Size, threshold: Size }
+
+pub fn Reading.is_worrying(self) -> Bool { @corrected_bits > @threshold }
+
+// A pending move holds the time from which it may run.
+pub type Status = pending(MonotonicTime)
+
+// A relocation, as operators see it. Its reading is the one that it was queued for.
+pub data Move { reading: Reading, status: Status }

@@ -1,0 +1,35 @@
+// A fake drive, and the helpers that the tests share.
+
+import retirement { Block, Drive, Generation, Move, Queue, Reading, Verdict }
+
+pub const threshold = 40
+
+// The controller's side of a relocation.
+pub port Flash {
+  erase(block: Block)
+  copy_out(block: Block)
+}
+
+pub shared type FakeDrive {
+  pub generations: Map<Block, Generation> = Map(),
+  pub copied: List<Block> = [],
+}
+
+pub FakeDrive is Drive {
+  fn erase_generation(self, block: Block) -> Generation { @generations.get(block) else 0 }
+}
+
+pub FakeDrive is Flash {
+  fn erase(edit self, block: Block) { @generations.increment(block) }
+  fn copy_out(edit self, block: Block) { @copied.push(block) }
+}
+
+pub fn read_block(block: Block, corrected_bits: Size = threshold + 1) -> Reading {
+  Reading { block, generation: Drive.erase_generation(block), corrected_bits, threshold }
+}
+
+pub fn report(edit queue: Queue, reading: Reading) -> Verdict {
+  queue.report(reading, () => Flash.copy_out(reading.block))
+}
+
+pub fn blocks(moves: [Move]) -> List<Block> { moves.map(move => move.reading.block) }

@@ -1,0 +1,55 @@
+import retirement { Drive, Queue, Reading }
+import runs
+import tasks
+import ./fake_drive { FakeDrive, Flash, blocks, read_block, report, threshold }
+
+with Drive, Flash = FakeDrive {}
+
+test "only a count above the threshold is queued, and nothing moves yet" {
+  runs.keeping(() => {
+    var queue = Queue()
+    expect report(edit queue, read_block(1, 0)) == :healthy
+    expect report(edit queue, read_block(2, threshold)) == :healthy
+    expect report(edit queue, read_block(3, threshold + 1)) == :queued
+    expect blocks(queue.pending()) == [3] and Flash.copied.is_empty()
+  })
+}
+
+test "each block is judged by its own threshold" {
+  runs.keeping(() => {
+    var queue = Queue()
+    expect report(edit queue, Reading { ..read_block(1, 10), threshold: 9 }) == :queued
+    expect report(edit queue, Reading { ..read_block(2, 90), threshold: 90 }) == :healthy
+  })
+}
+
+test "later readings leave a block's pending move as it is" {
+  runs.keeping(() => {
+    var queue = Queue()
+    _ = report(edit queue, read_block(7, 50))
+    before = queue.pending()
+    _ = tasks.sleep(1s)
+    expect report(edit queue, read_block(7, 60)) == :already_pending
+    expect report(edit queue, read_block(7, 0)) == :healthy
+    expect queue.pending() == before
+  })
+}
+
+test "a reading from before an erase isn't queued" {
+  runs.keeping(() => {
+    var queue = Queue()
+    reading = read_block(7)
+    Flash.erase(7)
+    expect report(edit queue, reading) == :outdated and queue.pending().is_empty()
+  })
+}
+
+test "moves are listed oldest first, and then by block" {
+  runs.keeping(() => {
+    var queue = Queue()
+    for block in [9, 5] { _ = report(edit queue, read_block(block)) }
+    _ = tasks.sleep(1s)
+    _ = report(edit queue, read_block(1))
+    expect blocks(queue.pending()) == [5, 9, 1]
+  })
+}
