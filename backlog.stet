@@ -1,7 +1,7 @@
 // The queue's state, and the only code that can change it. It doesn't touch the drive or the clock.
 
 import sorted
-import ./moves { Block, Move, Reading, Status }
+import ./moves { Block, Generation, Move, Reading, Status }
 
 // Copies one block's data to a healthy block.
 pub type Handler = later fn()
@@ -10,9 +10,14 @@ pub data Relocation { reading: Reading, due: MonotonicTime, handler: Handler }
 
 fn Relocation.as_move(self, take status: Status) -> Move { Move { reading: @reading, status } }
 
+// A relocation that has left the queue. The only way to be rid of it is to hand it back to the
+// backlog with its outcome, so no code path can lose one.
+pub unique type Ticket { pub readonly relocation: Relocation } must finish
+
 pub type Backlog {
   pub readonly waiting: Map<Block, Relocation> = Map(),
   by_due: sorted.SortedMap<(MonotonicTime, Block), ()> = sorted.SortedMap.new(),
+  pub readonly finished: List<Move> = [],
 }
   // A relocation is filed under its own block, so no block has two.
   claim every block, relocation in @waiting { relocation.reading.block == block }
@@ -36,6 +41,35 @@ pub fn Backlog.enqueue(edit self, take relocation: Relocation) {
   block = relocation.reading.block
   _ = @by_due.put((relocation.due, block), ())
   @waiting[block] = relocation
+}
+
+// Returns the due time and the block of the relocation that runs next.
+pub fn Backlog.next_turn(self) -> (MonotonicTime, Block)? {
+  claim (result is none) == @waiting.is_empty()
+  claim if result is some((due, block)) {
+    @waiting.get(block)?.due == due and every _, other in @waiting { due <= other.due }
+  }
+
+  @by_due.first()?.key
+}
+
+pub fn Backlog.dequeue(edit self, block: Block) -> Ticket {
+  relocation = @waiting.swap_remove(block) else panic("only a waiting block is dequeued")
+  _ = @by_due.remove((relocation.due, block))
+  Ticket { relocation }
+}
+
+pub fn Backlog.complete(edit self, take ticket: Ticket) {
+  Ticket { relocation } = take ticket
+  @finished.push(relocation.as_move(:completed))
+}
+
+// Drops a relocation whose block was found in another generation.
+pub fn Backlog.drop(edit self, take ticket: Ticket, found: Generation) {
+  proved require found != ticket.relocation.reading.generation
+
+  Ticket { relocation } = take ticket
+  @finished.push(relocation.as_move(:dropped(found)))
 }
 
 // Lists the pending moves in the order in which they'll run.

@@ -10,8 +10,10 @@ pub data Reading { block: Block, generation: Generation, corrected_bits: Size, t
 
 pub fn Reading.is_worrying(self) -> Bool { @corrected_bits > @threshold }
 
-// A pending move holds the time from which it may run.
-pub type Status = pending(MonotonicTime)
+pub type Status =
+  | pending(MonotonicTime)  // It may run from this time on.
+  | completed
+  | dropped(Generation)  // Its block had been erased, and was found in this generation.
 
 // A relocation, as operators see it. Its reading is the one that it was queued for.
 pub data Move { reading: Reading, status: Status }

@@ -2,6 +2,7 @@
 
 pub module
 
+import tasks
 import ./backlog { Backlog, Relocation }
 import ./moves
 import ./retry
@@ -18,6 +19,7 @@ pub type InvalidPolicy = retry.InvalidPolicy
 // What the queue needs to know about the drive. The controller provides it.
 pub port Drive {
   erase_generation(block: Block) -> Generation
+  is_idle() -> Bool
 }
 
 // What a reading led to. Only `queued` keeps the handler that came with it.
@@ -49,5 +51,49 @@ pub fn Queue.report(edit self, reading: Reading, take relocate: Handler) -> Verd
   :queued
 }
 
+// Runs the moves that are due, oldest first. It stops between moves once the drive is busy, or the
+// caller's task is canceled or past its deadline.
+pub fn Queue.run_while_idle(edit self) uses Clock, Drive, tasks {
+  claim before run_handler(relocation) {
+    last Drive.erase_generation(block) returned found
+      and block == relocation.reading.block
+      and found == relocation.reading.generation
+  }
+
+  claim before run_handler(_) { last Drive.is_idle() returned true }
+
+  started = Clock.monotonic()
+  while @backlog.next_turn() is some((due, block)) and due <= started {
+    if tasks.is_canceled() or not Drive.is_idle() { return }
+    @attempt(block)
+  }
+}
+
+fn Queue.attempt(edit self, block: Block) {
+  ticket = @backlog.dequeue(block)
+
+  // Nothing may wait between this check and the handler, or another task could erase the block.
+  found = Drive.erase_generation(block)
+  if found != ticket.relocation.reading.generation { return @backlog.drop(ticket, found) }
+  run_handler(ticket.relocation)
+  @backlog.complete(ticket)
+}
+
+// Call a handler only through this, since the claims on when a move may start are about its calls.
+fn run_handler(relocation: Relocation) { relocation.handler() }
+
+// Returns when the next move may run, which may be in the past, or none if nothing is pending.
+pub fn Queue.next_due(self) -> MonotonicTime? { @backlog.next_turn()?.0 }
+
 // Lists the moves that have yet to finish, in the order in which they'll run.
 pub fn Queue.pending(self) -> List<Move> { @backlog.pending() }
+
+// Lists the moves whose data was copied, in the order in which they finished.
+pub fn Queue.completed(self) -> List<Move> {
+  @backlog.finished.filter(move => move.status is :completed)
+}
+
+// Lists the moves whose blocks were erased first, in the order in which they were dropped.
+pub fn Queue.dropped(self) -> List<Move> {
+  @backlog.finished.filter(move => move.status is :dropped(_))
+}

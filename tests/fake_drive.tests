@@ -7,20 +7,24 @@ pub const threshold = 40
 // The controller's side of a relocation.
 pub port Flash {
   erase(block: Block)
+  set_idle(is_idle: Bool)
   copy_out(block: Block)
 }
 
 pub shared type FakeDrive {
   pub generations: Map<Block, Generation> = Map(),
+  pub is_busy: Bool = false,
   pub copied: List<Block> = [],
 }
 
 pub FakeDrive is Drive {
   fn erase_generation(self, block: Block) -> Generation { @generations.get(block) else 0 }
+  fn is_idle(self) -> Bool { not @is_busy }
 }
 
 pub FakeDrive is Flash {
   fn erase(edit self, block: Block) { @generations.increment(block) }
+  fn set_idle(edit self, is_idle: Bool) { @is_busy = not is_idle }
   fn copy_out(edit self, block: Block) { @copied.push(block) }
 }
 

@@ -1,0 +1,82 @@
+import retirement { Drive, Move, Queue }
+import runs
+import tasks
+import ./fake_drive { FakeDrive, Flash, blocks, read_block, report }
+
+with Drive, Flash = FakeDrive {}
+
+test "each move runs once, oldest first" {
+  runs.keeping(() => {
+    var queue = Queue()
+    expect queue.next_due() is none
+    first_queued = Clock.monotonic()
+    for block in [8, 2, 5] {
+      _ = report(edit queue, read_block(block))
+      _ = tasks.sleep(1ms)
+    }
+
+    expect queue.next_due() == first_queued
+    for _ in 0..2 { queue.run_while_idle() }
+    expect Flash.copied == [8, 2, 5] and blocks(queue.completed()) == [8, 2, 5]
+    expect queue.pending().is_empty() and queue.dropped().is_empty() and queue.next_due() is none
+  })
+}
+
+test "nothing runs while the drive is busy" {
+  runs.keeping(() => {
+    var queue = Queue()
+    _ = report(edit queue, read_block(1))
+    Flash.set_idle(false)
+    queue.run_while_idle()
+    expect Flash.copied.is_empty() and blocks(queue.pending()) == [1]
+  })
+}
+
+test "a run stops when the drive gets busy, and the next one carries on" {
+  runs.keeping(() => {
+    var queue = Queue()
+    _ = queue.report(read_block(1), () => Flash.set_idle(false))
+    _ = report(edit queue, read_block(2))
+    queue.run_while_idle()
+    expect blocks(queue.completed()) == [1] and blocks(queue.pending()) == [2]
+
+    Flash.set_idle(true)
+    queue.run_while_idle()
+    expect blocks(queue.completed()) == [1, 2]
+  })
+}
+
+test "no move starts after the caller's deadline" {
+  runs.keeping(() => {
+    var queue = Queue()
+    for block in 0..5 {
+      _ = queue.report(read_block(block), () => { _ = tasks.sleep(10ms) })
+    }
+
+    tasks.limit_waits(15ms, () => queue.run_while_idle())
+    expect blocks(queue.pending()) == [2, 3, 4]
+  })
+}
+
+test "a move whose block was erased is dropped without running" {
+  runs.keeping(() => {
+    var queue = Queue()
+    reading = read_block(1)
+    _ = report(edit queue, reading)
+    _ = report(edit queue, read_block(2))
+    Flash.erase(1)
+    queue.run_while_idle()
+    expect Flash.copied == [2]
+    expect queue.dropped() == [Move { reading, status: :dropped(1) }]
+  })
+}
+
+test "an erase by one move drops a later move in the same run" {
+  runs.keeping(() => {
+    var queue = Queue()
+    _ = queue.report(read_block(1), () => Flash.erase(2))
+    _ = report(edit queue, read_block(2))
+    queue.run_while_idle()
+    expect Flash.copied.is_empty() and blocks(queue.dropped()) == [2]
+  })
+}
