@@ -1,20 +1,27 @@
 // The queue's state, and the only code that can change it. It doesn't touch the drive or the clock.
 
 import sorted
-import ./moves { Block, Generation, Move, Reading, Status }
+import ./moves { Block, Generation, Move, Reading, Retry, Status }
+import ./retry { RetryPolicy }
+
+// A handler fails with this to have its move retried. Operators see the reason.
+pub data MoveFailed { reason: Text }
 
 // Copies one block's data to a healthy block.
-pub type Handler = later fn()
+pub type Handler = later fn() fails MoveFailed
 
-pub data Relocation { reading: Reading, due: MonotonicTime, handler: Handler }
+pub data Relocation { reading: Reading, retry: Retry? = none, due: MonotonicTime, handler: Handler }
 
-fn Relocation.as_move(self, take status: Status) -> Move { Move { reading: @reading, status } }
+fn Relocation.as_move(self, take status: Status) -> Move {
+  Move { reading: @reading, retry: @retry, status }
+}
 
 // A relocation that has left the queue. The only way to be rid of it is to hand it back to the
 // backlog with its outcome, so no code path can lose one.
 pub unique type Ticket { pub readonly relocation: Relocation } must finish
 
 pub type Backlog {
+  pub readonly policy: RetryPolicy,
   pub readonly waiting: Map<Block, Relocation> = Map(),
   by_due: sorted.SortedMap<(MonotonicTime, Block), ()> = sorted.SortedMap.new(),
   pub readonly finished: List<Move> = [],
@@ -27,16 +34,24 @@ pub type Backlog {
     relocation.reading.corrected_bits > relocation.reading.threshold
   }
 
+  // Every delay is within the policy's limits.
+  claim every _, relocation in @waiting {
+    if relocation.retry is some(retry) { @policy.first_delay <= retry.delay <= @policy.ceiling }
+  }
+
   // Each relocation has exactly one turn, at the time when it's due.
   claim @by_due.is_valid()
   claim every block, relocation in @waiting { @by_due.has((relocation.due, block)) }
   claim every turn in @by_due.entries() { @waiting.get(turn.key.1)?.due == turn.key.0 }
 
-pub fn Backlog.new() -> Backlog { Backlog {} }
+pub fn Backlog.new(policy: RetryPolicy) -> Backlog { Backlog { policy } }
 
 pub fn Backlog.enqueue(edit self, take relocation: Relocation) {
   proved require relocation.reading.corrected_bits > relocation.reading.threshold
   proved require not @waiting.has(relocation.reading.block)
+  proved require if relocation.retry is some(retry) {
+    @policy.first_delay <= retry.delay <= @policy.ceiling
+  }
 
   block = relocation.reading.block
   _ = @by_due.put((relocation.due, block), ())
@@ -62,6 +77,24 @@ pub fn Backlog.dequeue(edit self, block: Block) -> Ticket {
 pub fn Backlog.complete(edit self, take ticket: Ticket) {
   Ticket { relocation } = take ticket
   @finished.push(relocation.as_move(:completed))
+}
+
+// Puts a relocation that has just failed back in the queue, to run after its next delay.
+pub fn Backlog.requeue(edit self, take ticket: Ticket, take reason: Text, now: MonotonicTime) {
+  spec failed = old ticket.relocation
+
+  proved require failed.reading.corrected_bits > failed.reading.threshold
+  proved require not @waiting.has(failed.reading.block)
+  claim @waiting.get(failed.reading.block) is some(next)
+    and next.retry is some(retry)
+    and retry.delay == @policy.next_delay(failed.retry?.delay)
+    and next.due == now + retry.delay
+
+  Ticket { relocation } = take ticket
+  Relocation { reading, retry: previous, handler, .. } = take relocation
+  delay = @policy.next_delay(previous?.delay)
+  retry = Retry { failures: (previous?.failures else 0) + 1, reason, delay }
+  @enqueue(Relocation { reading, retry, due: now + delay, handler })
 }
 
 // Drops a relocation whose block was found in another generation.

@@ -15,5 +15,8 @@ pub type Status =
   | completed
   | dropped(Generation)  // Its block had been erased, and was found in this generation.
 
+// How often a move has failed, why it last did, and how long it was then made to wait.
+pub data Retry { failures: Size, reason: Text, delay: Duration }
+
 // A relocation, as operators see it. Its reading is the one that it was queued for.
-pub data Move { reading: Reading, status: Status }
+pub data Move { reading: Reading, retry: Retry? = none, status: Status }

@@ -12,6 +12,8 @@ pub type Generation = moves.Generation
 pub type Reading = moves.Reading
 pub type Move = moves.Move
 pub type Status = moves.Status
+pub type Retry = moves.Retry
+pub type MoveFailed = backlog.MoveFailed
 pub type Handler = backlog.Handler
 pub type RetryPolicy = retry.RetryPolicy
 pub type InvalidPolicy = retry.InvalidPolicy
@@ -32,7 +34,7 @@ pub type Verdict =
 // It's unique because a copy would run each relocation a second time.
 pub unique type Queue { backlog: Backlog }
 
-pub fn Queue.new() -> Queue { Queue { backlog: Backlog() } }
+pub fn Queue.new(policy: RetryPolicy) -> Queue { Queue { backlog: Backlog(policy) } }
 
 // Takes the result of a patrol read. If the block needs moving, `relocate` is kept until idle time.
 pub fn Queue.report(edit self, reading: Reading, take relocate: Handler) -> Verdict
@@ -62,6 +64,7 @@ pub fn Queue.run_while_idle(edit self) uses Clock, Drive, tasks {
 
   claim before run_handler(_) { last Drive.is_idle() returned true }
 
+  // A retry falls due after this time, so a failing move can't keep the call from returning.
   started = Clock.monotonic()
   while @backlog.next_turn() is some((due, block)) and due <= started {
     if tasks.is_canceled() or not Drive.is_idle() { return }
@@ -75,7 +78,11 @@ fn Queue.attempt(edit self, block: Block) {
   // Nothing may wait between this check and the handler, or another task could erase the block.
   found = Drive.erase_generation(block)
   if found != ticket.relocation.reading.generation { return @backlog.drop(ticket, found) }
-  run_handler(ticket.relocation)
+  run_handler(ticket.relocation) catch failure {
+    // The delay counts from now, so that a slow failure doesn't use it up.
+    return @backlog.requeue(ticket, failure.reason, Clock.monotonic())
+  }
+
   @backlog.complete(ticket)
 }
 
@@ -87,6 +94,11 @@ pub fn Queue.next_due(self) -> MonotonicTime? { @backlog.next_turn()?.0 }
 
 // Lists the moves that have yet to finish, in the order in which they'll run.
 pub fn Queue.pending(self) -> List<Move> { @backlog.pending() }
+
+// Lists the moves that have failed at least once: the pending ones, and then those that finished.
+pub fn Queue.retried(self) -> List<Move> {
+  (@pending() + @backlog.finished).filter(move => move.retry is not none)
+}
 
 // Lists the moves whose data was copied, in the order in which they finished.
 pub fn Queue.completed(self) -> List<Move> {

@@ -1,6 +1,8 @@
 // A fake drive, and the helpers that the tests share.
 
-import retirement { Block, Drive, Generation, Move, Queue, Reading, Verdict }
+import retirement {
+  Block, Drive, Generation, Move, MoveFailed, Queue, Reading, RetryPolicy, Verdict,
+}
 
 pub const threshold = 40
 
@@ -8,12 +10,14 @@ pub const threshold = 40
 pub port Flash {
   erase(block: Block)
   set_idle(is_idle: Bool)
-  copy_out(block: Block)
+  set_failing(is_failing: Bool)
+  copy_out(block: Block) fails MoveFailed
 }
 
 pub shared type FakeDrive {
   pub generations: Map<Block, Generation> = Map(),
   pub is_busy: Bool = false,
+  pub is_failing: Bool = false,
   pub copied: List<Block> = [],
 }
 
@@ -25,8 +29,15 @@ pub FakeDrive is Drive {
 pub FakeDrive is Flash {
   fn erase(edit self, block: Block) { @generations.increment(block) }
   fn set_idle(edit self, is_idle: Bool) { @is_busy = not is_idle }
-  fn copy_out(edit self, block: Block) { @copied.push(block) }
+  fn set_failing(edit self, is_failing: Bool) { @is_failing = is_failing }
+
+  fn copy_out(edit self, block: Block) fails MoveFailed {
+    if @is_failing { fail MoveFailed { reason: "program error" } }
+    @copied.push(block)
+  }
 }
+
+pub fn new_queue() -> Queue { Queue(RetryPolicy(1s, 5s)) }
 
 pub fn read_block(block: Block, corrected_bits: Size = threshold + 1) -> Reading {
   Reading { block, generation: Drive.erase_generation(block), corrected_bits, threshold }

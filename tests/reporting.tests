@@ -1,13 +1,13 @@
-import retirement { Drive, Queue, Reading }
+import retirement { Drive, Reading }
 import runs
 import tasks
-import ./fake_drive { FakeDrive, Flash, blocks, read_block, report, threshold }
+import ./fake_drive { FakeDrive, Flash, blocks, new_queue, read_block, report, threshold }
 
 with Drive, Flash = FakeDrive {}
 
 test "only a count above the threshold is queued, and nothing moves yet" {
   runs.keeping(() => {
-    var queue = Queue()
+    var queue = new_queue()
     expect report(edit queue, read_block(1, 0)) == :healthy
     expect report(edit queue, read_block(2, threshold)) == :healthy
     expect report(edit queue, read_block(3, threshold + 1)) == :queued
@@ -17,7 +17,7 @@ test "only a count above the threshold is queued, and nothing moves yet" {
 
 test "each block is judged by its own threshold" {
   runs.keeping(() => {
-    var queue = Queue()
+    var queue = new_queue()
     expect report(edit queue, Reading { ..read_block(1, 10), threshold: 9 }) == :queued
     expect report(edit queue, Reading { ..read_block(2, 90), threshold: 90 }) == :healthy
   })
@@ -25,7 +25,7 @@ test "each block is judged by its own threshold" {
 
 test "later readings leave a block's pending move as it is" {
   runs.keeping(() => {
-    var queue = Queue()
+    var queue = new_queue()
     _ = report(edit queue, read_block(7, 50))
     before = queue.pending()
     _ = tasks.sleep(1s)
@@ -37,7 +37,7 @@ test "later readings leave a block's pending move as it is" {
 
 test "a reading from before an erase isn't queued" {
   runs.keeping(() => {
-    var queue = Queue()
+    var queue = new_queue()
     reading = read_block(7)
     Flash.erase(7)
     expect report(edit queue, reading) == :outdated and queue.pending().is_empty()
@@ -46,7 +46,7 @@ test "a reading from before an erase isn't queued" {
 
 test "moves are listed oldest first, and then by block" {
   runs.keeping(() => {
-    var queue = Queue()
+    var queue = new_queue()
     for block in [9, 5] { _ = report(edit queue, read_block(block)) }
     _ = tasks.sleep(1s)
     _ = report(edit queue, read_block(1))

@@ -1,13 +1,13 @@
-import retirement { Drive, Move, Queue }
+import retirement { Drive, Move }
 import runs
 import tasks
-import ./fake_drive { FakeDrive, Flash, blocks, read_block, report }
+import ./fake_drive { FakeDrive, Flash, blocks, new_queue, read_block, report }
 
 with Drive, Flash = FakeDrive {}
 
 test "each move runs once, oldest first" {
   runs.keeping(() => {
-    var queue = Queue()
+    var queue = new_queue()
     expect queue.next_due() is none
     first_queued = Clock.monotonic()
     for block in [8, 2, 5] {
@@ -24,7 +24,7 @@ test "each move runs once, oldest first" {
 
 test "nothing runs while the drive is busy" {
   runs.keeping(() => {
-    var queue = Queue()
+    var queue = new_queue()
     _ = report(edit queue, read_block(1))
     Flash.set_idle(false)
     queue.run_while_idle()
@@ -34,7 +34,7 @@ test "nothing runs while the drive is busy" {
 
 test "a run stops when the drive gets busy, and the next one carries on" {
   runs.keeping(() => {
-    var queue = Queue()
+    var queue = new_queue()
     _ = queue.report(read_block(1), () => Flash.set_idle(false))
     _ = report(edit queue, read_block(2))
     queue.run_while_idle()
@@ -48,7 +48,7 @@ test "a run stops when the drive gets busy, and the next one carries on" {
 
 test "no move starts after the caller's deadline" {
   runs.keeping(() => {
-    var queue = Queue()
+    var queue = new_queue()
     for block in 0..5 {
       _ = queue.report(read_block(block), () => { _ = tasks.sleep(10ms) })
     }
@@ -60,7 +60,7 @@ test "no move starts after the caller's deadline" {
 
 test "a move whose block was erased is dropped without running" {
   runs.keeping(() => {
-    var queue = Queue()
+    var queue = new_queue()
     reading = read_block(1)
     _ = report(edit queue, reading)
     _ = report(edit queue, read_block(2))
@@ -73,7 +73,7 @@ test "a move whose block was erased is dropped without running" {
 
 test "an erase by one move drops a later move in the same run" {
   runs.keeping(() => {
-    var queue = Queue()
+    var queue = new_queue()
     _ = queue.report(read_block(1), () => Flash.erase(2))
     _ = report(edit queue, read_block(2))
     queue.run_while_idle()

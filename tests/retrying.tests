@@ -1,0 +1,81 @@
+import retirement { Drive, Move, MoveFailed, Retry }
+import runs
+import tasks
+import ./fake_drive { FakeDrive, Flash, blocks, new_queue, read_block, report }
+
+with Drive, Flash = FakeDrive { is_failing: true }
+
+test "a failing move waits out each delay, which doubles up to the ceiling" {
+  runs.keeping(() => {
+    var queue = new_queue()
+    reading = read_block(1)
+    _ = report(edit queue, reading)
+    for earlier_failures, delay in [1s, 2s, 4s, 5s, 5s] {
+      queue.run_while_idle()
+      retry = Retry { failures: earlier_failures + 1, reason: "program error", delay }
+      expected = Move { reading, retry, status: :pending(Clock.monotonic() + delay) }
+
+      _ = tasks.sleep(delay - 1ms)
+      queue.run_while_idle()
+      expect queue.pending() == [expected] and queue.retried() == [expected]
+      _ = tasks.sleep(1ms)
+    }
+
+    Flash.set_failing(false)
+    queue.run_while_idle()
+    expect Flash.copied == [1] and queue.pending().is_empty()
+    expect queue.retried() == queue.completed() and queue.retried()[0].retry?.failures == 5
+  })
+}
+
+fn fail_slowly() {
+  _ = tasks.sleep(1m)
+  fail MoveFailed { reason: "timed out" }
+}
+
+test "slow failures get their full delay, and are each tried once in a run" {
+  runs.keeping(() => {
+    var queue = new_queue()
+    started = Clock.monotonic()
+    for block in 0..2 { _ = queue.report(read_block(block), () => fail_slowly()) }
+    queue.run_while_idle()
+    expect queue.pending().map(move => move.status)
+      == [:pending(started + 61s), :pending(started + 121s)]
+  })
+}
+
+test "a move that's waiting to retry doesn't hold up a newer one" {
+  runs.keeping(() => {
+    var queue = new_queue()
+    _ = report(edit queue, read_block(1))
+    queue.run_while_idle()
+    Flash.set_failing(false)
+    _ = report(edit queue, read_block(2))
+    queue.run_while_idle()
+    expect Flash.copied == [2] and blocks(queue.retried()) == [1]
+  })
+}
+
+test "another bad reading doesn't cut a delay short" {
+  runs.keeping(() => {
+    var queue = new_queue()
+    _ = report(edit queue, read_block(1))
+    queue.run_while_idle()
+    expect report(edit queue, read_block(1, 99)) == :already_pending
+    queue.run_while_idle()
+    expect Flash.copy_out.calls.size == 1
+  })
+}
+
+test "a block that's erased during a delay isn't retried" {
+  runs.keeping(() => {
+    var queue = new_queue()
+    _ = report(edit queue, read_block(1))
+    queue.run_while_idle()
+    Flash.erase(1)
+    _ = tasks.sleep(1s)
+    queue.run_while_idle()
+    expect Flash.copy_out.calls.size == 1 and queue.pending().is_empty()
+    expect blocks(queue.dropped()) == [1] and queue.retried() == queue.dropped()
+  })
+}
