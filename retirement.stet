@@ -48,7 +48,15 @@ pub fn Queue.report(edit self, reading: Reading, take relocate: Handler) -> Verd
 
   if not reading.is_worrying() { return :healthy }
   if Drive.erase_generation(reading.block) != reading.generation { return :outdated }
-  if @backlog.waiting.has(reading.block) { return :already_pending }
+
+  if @backlog.waiting.get(reading.block)?.reading.generation is some(scheduled_in) {
+    if scheduled_in == reading.generation { return :already_pending }
+
+    // The pending move was for data that's gone, and mustn't stand in the way of this one.
+    stale = @backlog.dequeue(reading.block)
+    @backlog.drop(stale, reading.generation)
+  }
+
   @backlog.enqueue(Relocation { reading, due: Clock.monotonic(), handler: relocate })
   :queued
 }

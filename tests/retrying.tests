@@ -79,3 +79,24 @@ test "a block that's erased during a delay isn't retried" {
     expect blocks(queue.dropped()) == [1] and queue.retried() == queue.dropped()
   })
 }
+
+test "a bad reading of a rewritten block replaces the old move and its delay" {
+  runs.keeping(() => {
+    var queue = new_queue()
+    old_reading = read_block(1)
+    _ = queue.report(old_reading, () => fail_slowly())
+    queue.run_while_idle()
+
+    Flash.erase(1)
+    expect report(edit queue, read_block(1)) == :queued
+    expect queue.dropped().map(move => (move.reading, move.status)) == [(old_reading, :dropped(1))]
+
+    // Nor can the old reading, if it arrives again, push the new move out.
+    expect report(edit queue, old_reading) == :outdated
+    expect queue.pending() == [Move { reading: read_block(1), status: :pending(Clock.monotonic()) }]
+
+    Flash.set_failing(false)
+    queue.run_while_idle()
+    expect Flash.copied == [1]
+  })
+}
