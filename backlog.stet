@@ -25,6 +25,7 @@ pub type Backlog {
   pub readonly waiting: Map<Block, Relocation> = Map(),
   by_due: sorted.SortedMap<(MonotonicTime, Block), ()> = sorted.SortedMap.new(),
   pub readonly finished: List<Move> = [],
+  pub readonly moved_in: Map<Block, Generation> = Map(),  // From each block's last completed move.
 }
   // A relocation is filed under its own block, so no block has two.
   claim every block, relocation in @waiting { relocation.reading.block == block }
@@ -32,6 +33,11 @@ pub type Backlog {
   // A healthy block is never queued.
   claim every _, relocation in @waiting {
     relocation.reading.corrected_bits > relocation.reading.threshold
+  }
+
+  // Data that has been moved isn't waiting to be moved again.
+  claim every block, relocation in @waiting {
+    @moved_in.get(block) != relocation.reading.generation
   }
 
   // Every delay is within the policy's limits.
@@ -49,6 +55,7 @@ pub fn Backlog.new(policy: RetryPolicy) -> Backlog { Backlog { policy } }
 pub fn Backlog.enqueue(edit self, take relocation: Relocation) {
   proved require relocation.reading.corrected_bits > relocation.reading.threshold
   proved require not @waiting.has(relocation.reading.block)
+  proved require @moved_in.get(relocation.reading.block) != relocation.reading.generation
   proved require if relocation.retry is some(retry) {
     @policy.first_delay <= retry.delay <= @policy.ceiling
   }
@@ -75,7 +82,13 @@ pub fn Backlog.dequeue(edit self, block: Block) -> Ticket {
 }
 
 pub fn Backlog.complete(edit self, take ticket: Ticket) {
+  spec reading = old ticket.relocation.reading
+
+  proved require not @waiting.has(reading.block)
+  claim @moved_in.get(reading.block) == reading.generation
+
   Ticket { relocation } = take ticket
+  @moved_in[relocation.reading.block] = relocation.reading.generation
   @finished.push(relocation.as_move(:completed))
 }
 
@@ -85,6 +98,7 @@ pub fn Backlog.requeue(edit self, take ticket: Ticket, take reason: Text, now: M
 
   proved require failed.reading.corrected_bits > failed.reading.threshold
   proved require not @waiting.has(failed.reading.block)
+  proved require @moved_in.get(failed.reading.block) != failed.reading.generation
   claim @waiting.get(failed.reading.block) is some(next)
     and next.retry is some(retry)
     and retry.delay == @policy.next_delay(failed.retry?.delay)

@@ -30,6 +30,7 @@ pub type Verdict =
   | healthy   // The count is at or below the threshold.
   | outdated  // The block has been erased since it was read.
   | already_pending
+  | already_moved  // The data has been copied out, and the block hasn't been erased since.
 
 // It's unique because a copy would run each relocation a second time.
 pub unique type Queue { backlog: Backlog }
@@ -48,6 +49,7 @@ pub fn Queue.report(edit self, reading: Reading, take relocate: Handler) -> Verd
 
   if not reading.is_worrying() { return :healthy }
   if Drive.erase_generation(reading.block) != reading.generation { return :outdated }
+  if @backlog.moved_in.get(reading.block) == reading.generation { return :already_moved }
 
   if @backlog.waiting.get(reading.block)?.reading.generation is some(scheduled_in) {
     if scheduled_in == reading.generation { return :already_pending }

@@ -80,3 +80,16 @@ test "an erase by one move drops a later move in the same run" {
     expect Flash.copied.is_empty() and blocks(queue.dropped()) == [2]
   })
 }
+
+test "a block that has been moved isn't queued again until it's erased" {
+  runs.keeping(() => {
+    var queue = new_queue()
+    _ = report(edit queue, read_block(1))
+    queue.run_while_idle()
+    expect report(edit queue, read_block(1, 99)) == :already_moved
+    expect queue.pending().is_empty()
+
+    Flash.erase(1)
+    expect report(edit queue, read_block(1)) == :queued
+  })
+}
