@@ -20,3 +20,28 @@ pub data Retry { failures: Size, reason: Text, delay: Duration }
 
 // A relocation, as operators see it. Its reading is the one that it was queued for.
 pub data Move { reading: Reading, retry: Retry? = none, status: Status }
+
+// Says why the move was queued, or why it was dropped, and then why it last failed, if it has.
+pub fn Move.reason(self) -> Text {
+  cause = match @status {
+    :pending(_) | :completed => {
+      "{@reading.corrected_bits} corrected bits, over the threshold of {@reading.threshold}"
+    }
+    :dropped(found) => "erased since it was queued (generation {@reading.generation} to {found})"
+  }
+
+  retry = @retry else return cause
+  "{cause}; failed {retry.failures.with_noun("time", "times")} (last: {retry.reason})"
+}
+
+Move is Shown {
+  fn text(self) -> Text {
+    state = match @status {
+      :pending(_) => if @retry is some(retry) { "backing off {retry.delay}" } else { "pending" }
+      :completed => "completed"
+      :dropped(_) => "dropped"
+    }
+
+    "block {@reading.block} {state}: {@reason()}"
+  }
+}
