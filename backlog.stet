@@ -119,6 +119,8 @@ pub fn Backlog.drop(edit self, take ticket: Ticket, found: Generation) {
   @finished.push(relocation.as_move(:dropped(found)))
 }
 
+pub fn Backlog.take_finished(edit self) -> List<Move> { replace(edit @finished, []) }
+
 // Lists the pending moves in the order in which they'll run.
 pub fn Backlog.pending(self) -> List<Move> {
   @by_due.keys().map(((due, block)) => @waiting[block].as_move(:pending(due)))

@@ -119,3 +119,7 @@ pub fn Queue.completed(self) -> List<Move> {
 pub fn Queue.dropped(self) -> List<Move> {
   @backlog.finished.filter(move => move.status is :dropped(_))
 }
+
+// Removes the completed and dropped moves from the lists, and returns them in the order in which
+// they finished. The queue keeps them until this is called, so call it from time to time.
+pub fn Queue.take_finished(edit self) -> List<Move> { @backlog.take_finished() }

@@ -93,3 +93,18 @@ test "a block that has been moved isn't queued again until it's erased" {
     expect report(edit queue, read_block(1)) == :queued
   })
 }
+
+test "taking the finished moves only clears them from the lists" {
+  runs.keeping(() => {
+    var queue = new_queue()
+    for block in [1, 2] { _ = report(edit queue, read_block(block)) }
+    Flash.erase(1)
+    queue.run_while_idle()
+    _ = report(edit queue, read_block(3))
+
+    expect queue.take_finished().map(move => move.status) == [:dropped(1), :completed]
+    expect queue.dropped().is_empty() and queue.completed().is_empty()
+    expect blocks(queue.pending()) == [3]
+    expect report(edit queue, read_block(2)) == :already_moved
+  })
+}
