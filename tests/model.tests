@@ -1,0 +1,121 @@
+// Compares the queue with a plain model, written from SPEC.md and NOTES.md, over generated steps.
+
+import retirement { Drive, Move, Reading, Retry, Verdict }
+import runs
+import tasks
+import ./fake_drive { FakeDrive, Flash, new_queue, read_block, report, threshold }
+
+with Drive, Flash = FakeDrive {}
+
+// There are few blocks, so that steps often meet on the same one.
+type FewBlocks = Int where 0 <= it <= 2
+type NearThreshold = Int where threshold - 1 <= it <= threshold + 3
+type Seconds = Int where 1 <= it <= 6
+
+type Step =
+  | patrol(FewBlocks, NearThreshold)
+  | patrol_then_erase(FewBlocks)
+  | erase(FewBlocks)
+  | wait(Seconds)
+  | run_well
+  | run_failing
+  | run_busy
+  | take_finished
+
+// The delays of new_queue's policy. The last one repeats.
+const delays = [1s, 2s, 4s, 5s]
+
+data Waiting { reading: Reading, due: MonotonicTime, failures: Size = 0 }
+type Model { waiting: List<Waiting> = [], finished: List<Move> = [], moved: List<Reading> = [] }
+
+fn Waiting.retry(self) -> Retry? {
+  if @failures == 0 { return none }
+  Retry { failures: @failures, reason: "program error", delay: delays[min(@failures, 4) - 1] }
+}
+
+fn is_same_data(a: Reading, b: Reading) -> Bool {
+  a.block == b.block and a.generation == b.generation
+}
+
+fn Model.report(edit self, reading: Reading) -> Verdict {
+  if reading.corrected_bits <= reading.threshold { return :healthy }
+  if reading.generation != Drive.erase_generation(reading.block) { return :outdated }
+  if @moved.any(other => is_same_data(other, reading)) { return :already_moved }
+  if @waiting.any(other => is_same_data(other.reading, reading)) { return :already_pending }
+
+  if @waiting.find_where(other => other.reading.block == reading.block) is some(at) {
+    stale = @waiting.remove(at)
+    status = retirement.Status.dropped(reading.generation)
+    @finished.push(Move { reading: stale.reading, retry: stale.retry(), status })
+  }
+
+  @waiting.push(Waiting { reading, due: Clock.monotonic() })
+  :queued
+}
+
+fn Model.in_order(self) -> List<Waiting> {
+  @waiting.sorted_by(move => (move.due, move.reading.block))
+}
+
+fn Model.run(edit self, is_failing: Bool) {
+  now = Clock.monotonic()
+  in_order = @in_order()
+  @waiting = []
+  for move in in_order {
+    reading = move.reading
+    generation = Drive.erase_generation(reading.block)
+    if move.due > now {
+      @waiting.push(move)
+    } else if generation != reading.generation {
+      @finished.push(Move { reading, retry: move.retry(), status: :dropped(generation) })
+    } else if is_failing {
+      due = now + delays[min(move.failures, 3)]
+      @waiting.push(Waiting { reading, due, failures: move.failures + 1 })
+    } else {
+      @moved.push(reading)
+      @finished.push(Move { reading, retry: move.retry(), status: :completed })
+    }
+  }
+}
+
+fn Model.pending(self) -> List<Move> {
+  @in_order().map(move => {
+    Move { reading: move.reading, retry: move.retry(), status: :pending(move.due) }
+  })
+}
+
+test "the queue agrees with a plain model" (steps: List<Step>) {
+  runs.keeping(() => {
+    var queue = new_queue(), model = Model {}
+    for step in steps {
+      match step {
+        :patrol(block, bits) => {
+          reading = read_block(block, bits)
+          expect report(edit queue, reading) == model.report(reading)
+        }
+        :patrol_then_erase(block) => {
+          reading = read_block(block)
+          Flash.erase(block)
+          expect report(edit queue, reading) == model.report(reading)
+        }
+        :erase(block) => Flash.erase(block)
+        :wait(seconds) => _ = tasks.sleep(seconds * 1s)
+        :run_well | :run_failing | :run_busy => {
+          Flash.set_idle(step != :run_busy)
+          Flash.set_failing(step == :run_failing)
+          queue.run_while_idle()
+          if step != :run_busy { model.run(step == :run_failing) }
+        }
+        :take_finished => expect queue.take_finished() == replace(edit model.finished, [])
+      }
+
+      pending = model.pending()
+      expect queue.pending() == pending
+      expect queue.next_due() == model.in_order().first()?.due
+      expect queue.retried() == (pending + model.finished).filter(move => move.retry is not none)
+      expect queue.completed() == model.finished.filter(move => move.status == :completed)
+      expect queue.dropped() == model.finished.filter(move => move.status != :completed)
+      expect Flash.copied == model.moved.map(reading => reading.block)
+    }
+  })
+}
