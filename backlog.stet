@@ -65,6 +65,18 @@ pub fn Backlog.enqueue(edit self, take relocation: Relocation) {
   @waiting[block] = relocation
 }
 
+// Whether the move for this reading is still pending, or else is listed as finished.
+pub spec fn Backlog.accounts_for(self, reading: Reading) -> Bool {
+  @waiting.get(reading.block)?.reading == reading
+    or any move in @finished { move.reading == reading }
+}
+
+// Whether every move that `earlier` knew of is still pending, or else is listed as finished.
+pub spec fn Backlog.has_lost_none_of(self, earlier: Backlog) -> Bool {
+  (every _, relocation in earlier.waiting { @accounts_for(relocation.reading) })
+    and (every move in earlier.finished { @finished.has(move) })
+}
+
 // Returns the due time and the block of the relocation that runs next.
 pub fn Backlog.next_turn(self) -> (MonotonicTime, Block)? {
   claim (result is none) == @waiting.is_empty()
@@ -107,7 +119,8 @@ pub fn Backlog.requeue(edit self, take ticket: Ticket, take reason: Text, now: M
   Ticket { relocation } = take ticket
   Relocation { reading, retry: previous, handler, .. } = take relocation
   delay = @policy.next_delay(previous?.delay)
-  retry = Retry { failures: (previous?.failures else 0) + 1, reason, delay }
+  failures = Size.of((previous?.failures else 0) + 1) else panic("no move fails 2^56 times")
+  retry = Retry { failures, reason, delay }
   @enqueue(Relocation { reading, retry, due: now + delay, handler })
 }
 

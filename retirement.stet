@@ -2,6 +2,8 @@
 
 pub module
 
+must only panic explicitly
+
 import tasks
 import ./backlog { Backlog, Relocation }
 import ./moves
@@ -43,9 +45,24 @@ pub fn Queue.report(edit self, reading: Reading, take relocate: Handler) -> Verd
   claim (result == :healthy) == (reading.corrected_bits <= reading.threshold)
   claim if result == :queued {
     @backlog.waiting.get(reading.block)?.reading == reading
+      and (old @backlog).waiting.get(reading.block)?.reading.generation != reading.generation
   } else {
     identical(self, old self)
   }
+
+  // A worrying reading is only turned away for a reason that's true.
+  claim if result == :outdated {
+    last Drive.erase_generation(block) returned found
+      and block == reading.block
+      and found != reading.generation
+  }
+
+  claim if result == :already_moved { @backlog.moved_in.get(reading.block) == reading.generation }
+  claim if result == :already_pending {
+    @backlog.waiting.get(reading.block)?.reading.generation == reading.generation
+  }
+
+  claim @backlog.has_lost_none_of(old @backlog)
 
   if not reading.is_worrying() { return :healthy }
   if Drive.erase_generation(reading.block) != reading.generation { return :outdated }
@@ -66,6 +83,7 @@ pub fn Queue.report(edit self, reading: Reading, take relocate: Handler) -> Verd
 // Runs the moves that are due, oldest first. It stops between moves once the drive is busy, or the
 // caller's task is canceled or past its deadline.
 pub fn Queue.run_while_idle(edit self) uses Clock, Drive, tasks {
+  // A move only starts in its own generation, on an idle drive, and once it's due.
   claim before run_handler(relocation) {
     last Drive.erase_generation(block) returned found
       and block == relocation.reading.block
@@ -73,16 +91,35 @@ pub fn Queue.run_while_idle(edit self) uses Clock, Drive, tasks {
   }
 
   claim before run_handler(_) { last Drive.is_idle() returned true }
+  claim before run_handler(relocation) {
+    any Clock.monotonic() returned now { relocation.due <= now }
+  }
+
+  // Unless it has to stop, it leaves no move that was due.
+  claim (must_stop returned true)
+    or any Clock.monotonic() returned now {
+      every _, relocation in @backlog.waiting { relocation.due > now }
+    }
+
+  claim @backlog.has_lost_none_of(old @backlog)
 
   // A retry falls due after this time, so a failing move can't keep the call from returning.
   started = Clock.monotonic()
   while @backlog.next_turn() is some((due, block)) and due <= started {
-    if tasks.is_canceled() or not Drive.is_idle() { return }
+    invariant @backlog.has_lost_none_of(old @backlog)
+
+    if must_stop() { return }
     @attempt(block)
   }
 }
 
+fn must_stop() -> Bool { tasks.is_canceled() or not Drive.is_idle() }
+
 fn Queue.attempt(edit self, block: Block) {
+  // A move is only called completed if its handler succeeded, and is only dropped for an erase.
+  claim before Backlog.complete(_, _) { run_handler returned _ }
+  claim before Backlog.drop(_, _, found) { last Drive.erase_generation(block) returned found }
+
   ticket = @backlog.dequeue(block)
 
   // Nothing may wait between this check and the handler, or another task could erase the block.
@@ -103,7 +140,18 @@ fn run_handler(relocation: Relocation) { relocation.handler() }
 pub fn Queue.next_due(self) -> MonotonicTime? { @backlog.next_turn()?.0 }
 
 // Lists the moves that have yet to finish, in the order in which they'll run.
-pub fn Queue.pending(self) -> List<Move> { @backlog.pending() }
+pub fn Queue.pending(self) -> List<Move> {
+  // Every pending move is listed, and no block is listed twice.
+  claim every _, relocation in @backlog.waiting {
+    any move in result { move.reading == relocation.reading }
+  }
+
+  claim every i in 0..result.size {
+    every j in 0..i { result[i].reading.block != result[j].reading.block }
+  }
+
+  @backlog.pending()
+}
 
 // Lists the moves that have failed at least once: the pending ones, and then those that finished.
 pub fn Queue.retried(self) -> List<Move> {

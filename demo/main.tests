@@ -1,0 +1,22 @@
+import system { FakeLog, FakeStdout }
+
+test "the demo completes, retries and drops a move" {
+  var stdout = FakeStdout.new()
+  code = with Console = edit stdout, Log = FakeLog.new() { main() }
+  cause = "61 corrected bits, over the threshold of 40"
+  expect code == 0
+  expect stdout.out.utf8_lossy().lines() == [
+    "Pending after the patrol",
+    "  block 1 pending: 52 corrected bits, over the threshold of 40",
+    "  block 2 pending: {cause}",
+    "  block 3 pending: 47 corrected bits, over the threshold of 40",
+    "Retried",
+    "  block 2 backing off 10ms: {cause}; failed 1 time (last: program error)",
+    "Retried",
+    "  block 2 backing off 20ms: {cause}; failed 2 times (last: program error)",
+    "Retried",
+    "  block 2 completed: {cause}; failed 2 times (last: program error)",
+    "Dropped",
+    "  block 3 dropped: erased since it was queued (generation 1 to 2)",
+  ]
+}
