@@ -14,3 +14,12 @@
 5. No move is lost: it stays pending until it's listed as completed or dropped.
 6. A move only starts while the drive is idle.
 7. The same data is never moved twice.
+
+## Other rules
+- Moves run in the order in which they fell due, and then by block number. A higher count doesn't jump the queue.
+- One run tries each move at most once, however long it takes.
+- A later reading in the same generation doesn't change a pending move, even if it's healthy.
+- A move whose block was erased stays listed as pending until its turn comes, or until the rewritten block is queued in its place. It's then dropped, and the new move starts with no failures.
+- If a block is erased while its handler is running, the handler's outcome stands, since the handler may have erased it itself.
+- `retried()` lists every move that has failed, even if it has since completed or been dropped.
+- A handler that fails because its task was canceled counts as a failure like any other.

@@ -1,2 +1,71 @@
 # retirement
-A package for a flash controller's housekeeping loop. It moves data off blocks whose corrected-bit counts have climbed, before the errors become uncorrectable.
+A package for a flash controller's housekeeping loop. It moves data off blocks whose corrected-bit counts have climbed, before the errors become uncorrectable. You report each patrol read, with a handler that relocates the block. The queue keeps one move for each worrying block, runs it when the drive is idle, retries it after a growing delay, and drops it if the block was erased in the meantime.
+
+## Using it
+Add it with `stet add DIR flash/retirement`, and put `may use Clock, tasks` below its entry in your package.stet.
+
+```stet
+import flash/retirement { Block, Drive, Generation, MoveFailed, Queue, Reading, RetryPolicy }
+import runs
+
+type Controller {}
+
+Controller is Drive {
+  fn erase_generation(self, _block: Block) -> Generation { 3 }
+  fn is_idle(self) -> Bool { true }
+}
+
+fn relocate(block: Block) {
+  if block == 9 { fail MoveFailed { reason: "no spare block" } }
+  Console.print("moved block {block}")
+}
+
+fn main() {
+  with Drive = Controller {} {
+    runs.keeping(() => {
+      var queue = Queue(RetryPolicy(first_delay: 10ms, ceiling: 1s))
+      for block in [7, 9] {
+        reading = Reading { block, generation: 3, corrected_bits: 52, threshold: 40 }
+        _ = queue.report(reading, () => relocate(block))
+      }
+
+      queue.run_while_idle()
+      for move in queue.retried() { Console.print("{move}") }
+    })
+  }
+}
+```
+```
+moved block 7
+block 9 backing off 10ms: 52 corrected bits, over the threshold of 40; failed 1 time (last: no spare block)
+```
+demo/main.stet has a whole loop, with handlers that change a simulated drive. Build it with `stet build demo/main.stet -o tmp/demo`.
+
+| Call | What it does |
+|-|-|
+| `report(reading, handler)` | Queues a move, or says why not: `healthy`, `outdated`, `already_pending` or `already_moved`. |
+| `run_while_idle()` | Runs the moves that are due, until the drive is busy or your task is canceled. |
+| `next_due()` | Says when the next move may run. |
+| `pending()`, `retried()`, `dropped()`, `completed()` | List the moves. Each has a `reason()`, and prints as one line. |
+| `take_finished()` | Removes and returns the completed and dropped moves, which pile up until you call it. |
+
+Your side has to keep to these:
+- **Keep the queue inside `runs.keeping`,** since it holds your handlers. Provide `Drive`, and any port that a handler uses, around that call. A provider that handlers change has to be a `shared type`.
+- **A block's generation changes at every erase, and never repeats.** Read it before the block, so that a count is never paired with a later generation than its own.
+- **A handler that waits has to guard its own block.** The generation is checked just before the handler starts. If the host can erase or write the block during the copy, lock it, or check again before you remap it.
+- **Fail with `MoveFailed` to get a retry.** A handler's panic isn't caught.
+
+The queue is only in memory, so after a restart the next patrol fills it again. Queuing or running a move takes logarithmic time. A million moves, a third of them retried, took about a second and 430 MB.
+
+## What's proved
+- A handler only starts if the drive's latest answers were that it's idle, and that the block is in the generation that was recorded at scheduling.
+- A block never has two moves pending, and `pending()` lists every one.
+- A block at or below its threshold is never queued. One above it is, unless it was erased since the reading, or the same data is already pending or moved.
+- A move's first delay is the configured one, and each later delay is double the last, up to the ceiling. No move starts before it's due.
+- Reporting and running lose no move: each stays pending until it's recorded as finished. It's only recorded as completed if its handler succeeded.
+- A block isn't queued in the generation in which it was last moved.
+
+The compiler also refuses any path that takes a move out of the queue without completing, requeuing or dropping it.
+
+## What's only tested
+Examples and a plain model check that a delay counts from the end of the failed attempt, the order of the moves, that each runs its own handler, that a run goes on while the drive is idle and then ends, and the other lists and their reasons. A simulation with a host that erases blocks checks that no other task gets in between the checks and the handler's start.

@@ -13,6 +13,8 @@ pub type Handler = later fn() fails MoveFailed
 pub data Relocation { reading: Reading, retry: Retry? = none, due: MonotonicTime, handler: Handler }
 
 fn Relocation.as_move(self, take status: Status) -> Move {
+  claim result.reading == @reading and result.status == old status
+
   Move { reading: @reading, retry: @retry, status }
 }
 
@@ -50,6 +52,9 @@ pub type Backlog {
   claim every block, relocation in @waiting { @by_due.has((relocation.due, block)) }
   claim every turn in @by_due.entries() { @waiting.get(turn.key.1)?.due == turn.key.0 }
 
+  claim every pub method { @policy == old @policy }
+  claim every pub method except [complete] { identical(@moved_in, old @moved_in) }
+
 pub fn Backlog.new(policy: RetryPolicy) -> Backlog { Backlog { policy } }
 
 pub fn Backlog.enqueue(edit self, take relocation: Relocation) {
@@ -77,6 +82,13 @@ pub spec fn Backlog.has_lost_none_of(self, earlier: Backlog) -> Bool {
     and (every move in earlier.finished { @finished.has(move) })
 }
 
+// Whether every other block's relocation is just as it was, with its delay and its handler.
+pub spec fn Backlog.only_changed(self, block: Block, earlier: Backlog) -> Bool {
+  every other: Block {
+    other == block or identical(@waiting.get(other), earlier.waiting.get(other))
+  }
+}
+
 // Returns the due time and the block of the relocation that runs next.
 pub fn Backlog.next_turn(self) -> (MonotonicTime, Block)? {
   claim (result is none) == @waiting.is_empty()
@@ -98,6 +110,9 @@ pub fn Backlog.complete(edit self, take ticket: Ticket) {
 
   proved require not @waiting.has(reading.block)
   claim @moved_in.get(reading.block) == reading.generation
+  claim every other: Block {
+    other == reading.block or @moved_in.get(other) == (old @moved_in).get(other)
+  }
 
   Ticket { relocation } = take ticket
   @moved_in[relocation.reading.block] = relocation.reading.generation
@@ -127,12 +142,17 @@ pub fn Backlog.requeue(edit self, take ticket: Ticket, take reason: Text, now: M
 // Drops a relocation whose block was found in another generation.
 pub fn Backlog.drop(edit self, take ticket: Ticket, found: Generation) {
   proved require found != ticket.relocation.reading.generation
+  claim @finished == old @finished + [(old ticket).relocation.as_move(:dropped(found))]
 
   Ticket { relocation } = take ticket
   @finished.push(relocation.as_move(:dropped(found)))
 }
 
-pub fn Backlog.take_finished(edit self) -> List<Move> { replace(edit @finished, []) }
+pub fn Backlog.take_finished(edit self) -> List<Move> {
+  claim result == old @finished and identical(@waiting, old @waiting)
+
+  replace(edit @finished, [])
+}
 
 // Lists the pending moves in the order in which they'll run.
 pub fn Backlog.pending(self) -> List<Move> {

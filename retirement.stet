@@ -37,7 +37,11 @@ pub type Verdict =
 // It's unique because a copy would run each relocation a second time.
 pub unique type Queue { backlog: Backlog }
 
-pub fn Queue.new(policy: RetryPolicy) -> Queue { Queue { backlog: Backlog(policy) } }
+pub fn Queue.new(policy: RetryPolicy) -> Queue {
+  claim result.backlog.policy == policy
+
+  Queue { backlog: Backlog(policy) }
+}
 
 // Takes the result of a patrol read. If the block needs moving, `relocate` is kept until idle time.
 pub fn Queue.report(edit self, reading: Reading, take relocate: Handler) -> Verdict
@@ -45,6 +49,7 @@ pub fn Queue.report(edit self, reading: Reading, take relocate: Handler) -> Verd
   claim (result == :healthy) == (reading.corrected_bits <= reading.threshold)
   claim if result == :queued {
     @backlog.waiting.get(reading.block)?.reading == reading
+      and @backlog.waiting.get(reading.block)?.retry is none
       and (old @backlog).waiting.get(reading.block)?.reading.generation != reading.generation
   } else {
     identical(self, old self)
@@ -63,6 +68,7 @@ pub fn Queue.report(edit self, reading: Reading, take relocate: Handler) -> Verd
   }
 
   claim @backlog.has_lost_none_of(old @backlog)
+  claim @backlog.only_changed(reading.block, old @backlog)
 
   if not reading.is_worrying() { return :healthy }
   if Drive.erase_generation(reading.block) != reading.generation { return :outdated }
@@ -119,6 +125,8 @@ fn Queue.attempt(edit self, block: Block) {
   // A move is only called completed if its handler succeeded, and is only dropped for an erase.
   claim before Backlog.complete(_, _) { run_handler returned _ }
   claim before Backlog.drop(_, _, found) { last Drive.erase_generation(block) returned found }
+  claim @backlog.only_changed(block, old @backlog)
+  claim @backlog.has_lost_none_of(old @backlog)
 
   ticket = @backlog.dequeue(block)
 
