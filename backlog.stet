@@ -12,8 +12,8 @@ pub type Handler = later fn() fails MoveFailed
 
 pub data Relocation { reading: Reading, retry: Retry? = none, due: MonotonicTime, handler: Handler }
 
-fn Relocation.as_move(self, take status: Status) -> Move {
-  claim result.reading == @reading and result.status == old status
+pub fn Relocation.as_move(self, take status: Status) -> Move {
+  claim result.reading == @reading and result.retry == @retry and result.status == old status
 
   Move { reading: @reading, retry: @retry, status }
 }

@@ -55,6 +55,23 @@ pub fn Queue.report(edit self, reading: Reading, take relocate: Handler) -> Verd
     identical(self, old self)
   }
 
+  // Only a reading of the data that's in the block now is queued.
+  claim if result == :queued {
+    last Drive.erase_generation(block) returned found
+      and block == reading.block
+      and found == reading.generation
+  }
+
+  // No reading can cost a block its move, unless the drive says that the block was erased.
+  claim if (old @backlog).waiting.get(reading.block) is some(earlier) and result == :queued {
+    last Drive.erase_generation(block) returned found
+      and block == reading.block
+      and found != earlier.reading.generation
+      and @backlog.finished == (old @backlog).finished + [earlier.as_move(:dropped(found))]
+  } else {
+    @backlog.finished == (old @backlog).finished
+  }
+
   // A worrying reading is only turned away for a reason that's true.
   claim if result == :outdated {
     last Drive.erase_generation(block) returned found

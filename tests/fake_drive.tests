@@ -27,7 +27,12 @@ pub FakeDrive is Drive {
 }
 
 pub FakeDrive is Flash {
-  fn erase(edit self, block: Block) { @generations.increment(block) }
+  // Generations go 0, 1, -1, 2, -2, since a drive only promises that they never repeat.
+  fn erase(edit self, block: Block) {
+    current = @generations.get(block) else 0
+    @generations[block] = if current > 0 { -current } else { 1 - current }
+  }
+
   fn set_idle(edit self, is_idle: Bool) { @is_busy = not is_idle }
   fn set_failing(edit self, is_failing: Bool) { @is_failing = is_failing }
 

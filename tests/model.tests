@@ -10,11 +10,13 @@ with Drive, Flash = FakeDrive {}
 // There are few blocks, so that steps often meet on the same one.
 type FewBlocks = Int where 0 <= it <= 2
 type NearThreshold = Int where threshold - 1 <= it <= threshold + 3
+type FewGenerations = Int where -2 <= it <= 2
 type Seconds = Int where 1 <= it <= 6
 
 type Step =
   | patrol(FewBlocks, NearThreshold)
   | patrol_then_erase(FewBlocks)
+  | patrol_in(FewBlocks, FewGenerations)
   | erase(FewBlocks)
   | wait(Seconds)
   | run_well
@@ -96,6 +98,10 @@ test "the queue agrees with a plain model" (steps: List<Step>) {
         :patrol_then_erase(block) => {
           reading = read_block(block)
           Flash.erase(block)
+          expect report(edit queue, reading) == model.report(reading)
+        }
+        :patrol_in(block, generation) => {
+          reading = Reading { ..read_block(block), generation }
           expect report(edit queue, reading) == model.report(reading)
         }
         :erase(block) => Flash.erase(block)

@@ -44,6 +44,19 @@ test "a reading from before an erase isn't queued" {
   })
 }
 
+test "a reading from any other generation isn't queued, and leaves a pending move alone" {
+  runs.keeping(() => {
+    var queue = new_queue()
+    stray = Reading { ..read_block(7), generation: each(Int.min_value(), -1, 1, Int.max_value()) }
+    expect report(edit queue, stray) == :outdated and queue.pending().is_empty()
+
+    _ = report(edit queue, read_block(7))
+    before = queue.pending()
+    expect report(edit queue, stray) == :outdated
+    expect queue.pending() == before and queue.dropped().is_empty()
+  })
+}
+
 test "moves are listed oldest first, and then by block" {
   runs.keeping(() => {
     var queue = new_queue()

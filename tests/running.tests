@@ -71,6 +71,19 @@ test "a move whose block was erased is dropped without running" {
   })
 }
 
+test "an erase drops a move even if the block's generation goes down" {
+  runs.keeping(() => {
+    var queue = new_queue()
+    Flash.erase(1)
+    reading = read_block(1)
+    _ = report(edit queue, reading)
+    Flash.erase(1)
+    queue.run_while_idle()
+    expect reading.generation == 1 and Flash.copied.is_empty()
+    expect queue.dropped() == [Move { reading, status: :dropped(-1) }]
+  })
+}
+
 test "an erase by one move drops a later move in the same run" {
   runs.keeping(() => {
     var queue = new_queue()
