@@ -18,6 +18,23 @@ pub fn Relocation.as_move(self, take status: Status) -> Move {
   Move { reading: @reading, retry: @retry, status }
 }
 
+// Whether this is what `failed` becomes when it fails for `reason` at the time `now`.
+pub spec fn Relocation.is_retry_of(
+  self,
+  failed: Relocation,
+  reason: Str,
+  now: MonotonicTime,
+  policy: RetryPolicy,
+) -> Bool {
+  @reading == failed.reading
+    and identical(@handler, failed.handler)
+    and @retry is some(retry)
+    and retry.reason == reason
+    and retry.failures == (failed.retry?.failures else 0) + 1
+    and retry.delay == policy.next_delay(failed.retry?.delay)
+    and @due == now + retry.delay
+}
+
 // A relocation that has left the queue. The only way to be rid of it is to hand it back to the
 // backlog with its outcome, so no code path can lose one.
 pub unique type Ticket { pub readonly relocation: Relocation } must finish
@@ -127,9 +144,7 @@ pub fn Backlog.requeue(edit self, take ticket: Ticket, take reason: Text, now: M
   proved require not @waiting.has(failed.reading.block)
   proved require @moved_in.get(failed.reading.block) != failed.reading.generation
   claim @waiting.get(failed.reading.block) is some(next)
-    and next.retry is some(retry)
-    and retry.delay == @policy.next_delay(failed.retry?.delay)
-    and next.due == now + retry.delay
+    and next.is_retry_of(failed, old reason, now, @policy)
 
   Ticket { relocation } = take ticket
   Relocation { reading, retry: previous, handler, .. } = take relocation

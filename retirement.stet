@@ -142,6 +142,15 @@ fn Queue.attempt(edit self, block: Block) {
   // A move is only called completed if its handler succeeded, and is only dropped for an erase.
   claim before Backlog.complete(_, _) { run_handler returned _ }
   claim before Backlog.drop(_, _, found) { last Drive.erase_generation(block) returned found }
+
+  // A failed move waits for its next delay, and shows the reason that its handler just gave.
+  claim after run_handler(_) failed failure {
+    (old @backlog).waiting.get(block) is some(tried)
+      and @backlog.waiting.get(block) is some(next)
+      and last Clock.monotonic() returned now
+      and next.is_retry_of(tried, failure.reason, now, @backlog.policy)
+  }
+
   claim @backlog.only_changed(block, old @backlog)
   claim @backlog.has_lost_none_of(old @backlog)
 

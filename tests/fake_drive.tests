@@ -11,6 +11,7 @@ pub port Flash {
   erase(block: Block)
   set_idle(is_idle: Bool)
   set_failing(is_failing: Bool)
+  set_reason(reason: Str)
   copy_out(block: Block) fails MoveFailed
 }
 
@@ -18,6 +19,7 @@ pub shared type FakeDrive {
   pub generations: Map<Block, Generation> = Map(),
   pub is_busy: Bool = false,
   pub is_failing: Bool = false,
+  pub reason: Text = "program error",
   pub copied: List<Block> = [],
 }
 
@@ -35,9 +37,10 @@ pub FakeDrive is Flash {
 
   fn set_idle(edit self, is_idle: Bool) { @is_busy = not is_idle }
   fn set_failing(edit self, is_failing: Bool) { @is_failing = is_failing }
+  fn set_reason(edit self, reason: Str) { @reason = reason }
 
   fn copy_out(edit self, block: Block) fails MoveFailed {
-    if @is_failing { fail MoveFailed { reason: "program error" } }
+    if @is_failing { fail MoveFailed { reason: @reason } }
     @copied.push(block)
   }
 }

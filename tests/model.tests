@@ -20,19 +20,19 @@ type Step =
   | erase(FewBlocks)
   | wait(Seconds)
   | run_well
-  | run_failing
+  | run_failing(Text)
   | run_busy
   | take_finished
 
 // The delays of new_queue's policy. The last one repeats.
 const delays = [1s, 2s, 4s, 5s]
 
-data Waiting { reading: Reading, due: MonotonicTime, failures: Size = 0 }
+data Waiting { reading: Reading, due: MonotonicTime, failures: Size = 0, reason: Text = "" }
 type Model { waiting: List<Waiting> = [], finished: List<Move> = [], moved: List<Reading> = [] }
 
 fn Waiting.retry(self) -> Retry? {
   if @failures == 0 { return none }
-  Retry { failures: @failures, reason: "program error", delay: delays[min(@failures, 4) - 1] }
+  Retry { failures: @failures, reason: @reason, delay: delays[min(@failures, 4) - 1] }
 }
 
 fn is_same_data(a: Reading, b: Reading) -> Bool {
@@ -59,7 +59,8 @@ fn Model.in_order(self) -> List<Waiting> {
   @waiting.sorted_by(move => (move.due, move.reading.block))
 }
 
-fn Model.run(edit self, is_failing: Bool) {
+// Every handler fails with `failure`, or succeeds if that's none.
+fn Model.run(edit self, failure: Str?) {
   now = Clock.monotonic()
   in_order = @in_order()
   @waiting = []
@@ -70,9 +71,9 @@ fn Model.run(edit self, is_failing: Bool) {
       @waiting.push(move)
     } else if generation != reading.generation {
       @finished.push(Move { reading, retry: move.retry(), status: :dropped(generation) })
-    } else if is_failing {
+    } else if failure is some(reason) {
       due = now + delays[min(move.failures, 3)]
-      @waiting.push(Waiting { reading, due, failures: move.failures + 1 })
+      @waiting.push(Waiting { reading, due, failures: move.failures + 1, reason })
     } else {
       @moved.push(reading)
       @finished.push(Move { reading, retry: move.retry(), status: :completed })
@@ -106,11 +107,18 @@ test "the queue agrees with a plain model" (steps: List<Step>) {
         }
         :erase(block) => Flash.erase(block)
         :wait(seconds) => _ = tasks.sleep(seconds * 1s)
-        :run_well | :run_failing | :run_busy => {
-          Flash.set_idle(step != :run_busy)
-          Flash.set_failing(step == :run_failing)
+        :run_well | :run_busy => {
+          Flash.set_idle(step == :run_well)
+          Flash.set_failing(false)
           queue.run_while_idle()
-          if step != :run_busy { model.run(step == :run_failing) }
+          if step == :run_well { model.run(none) }
+        }
+        :run_failing(reason) => {
+          Flash.set_idle(true)
+          Flash.set_failing(true)
+          Flash.set_reason(reason)
+          queue.run_while_idle()
+          model.run(reason)
         }
         :take_finished => expect queue.take_finished() == replace(edit model.finished, [])
       }

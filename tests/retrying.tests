@@ -28,6 +28,25 @@ test "a failing move waits out each delay, which doubles up to the ceiling" {
   })
 }
 
+test "a move shows the reason for its latest failure, even once it has finished" {
+  runs.keeping(() => {
+    var queue = new_queue()
+    _ = report(edit queue, read_block(1))
+    for reason in ["no spare block", "", "timed out"] {
+      Flash.set_reason(reason)
+      queue.run_while_idle()
+      expect queue.pending()[0].retry?.reason == reason
+      _ = tasks.sleep(5s)
+    }
+
+    Flash.set_failing(false)
+    if each(false, true) { Flash.erase(1) }
+    queue.run_while_idle()
+    expect queue.pending().is_empty()
+    expect queue.retried()[0].reason().ends_with("; failed 3 times (last: timed out)")
+  })
+}
+
 fn fail_slowly() {
   _ = tasks.sleep(1m)
   fail MoveFailed { reason: "timed out" }
