@@ -1,16 +1,16 @@
 // The queue's state, and the only code that can change it. It doesn't touch the drive or the clock.
 
 import sorted
+import ./handlers { SealedHandler }
 import ./moves { Block, Generation, Move, Reading, Retry, Status }
 import ./retry { RetryPolicy }
 
-// A handler fails with this to have its move retried. Operators see the reason.
-pub data MoveFailed { reason: Text }
-
-// Copies one block's data to a healthy block.
-pub type Handler = later fn() fails MoveFailed
-
-pub data Relocation { reading: Reading, retry: Retry? = none, due: MonotonicTime, handler: Handler }
+pub data Relocation {
+  reading: Reading,
+  retry: Retry? = none,
+  due: MonotonicTime,
+  handler: SealedHandler,
+}
 
 pub fn Relocation.as_move(self, take status: Status) -> Move {
   claim result.reading == @reading and result.retry == @retry and result.status == old status

@@ -6,6 +6,7 @@ must only panic explicitly
 
 import tasks
 import ./backlog { Backlog, Relocation }
+import ./handlers { SealedHandler }
 import ./moves
 import ./retry
 
@@ -15,8 +16,8 @@ pub type Reading = moves.Reading
 pub type Move = moves.Move
 pub type Status = moves.Status
 pub type Retry = moves.Retry
-pub type MoveFailed = backlog.MoveFailed
-pub type Handler = backlog.Handler
+pub type MoveFailed = handlers.MoveFailed
+pub type Handler = handlers.Handler
 pub type RetryPolicy = retry.RetryPolicy
 pub type InvalidPolicy = retry.InvalidPolicy
 
@@ -34,6 +35,11 @@ pub type Verdict =
   | already_pending
   | already_moved  // The data has been copied out, and the block hasn't been erased since.
 
+// The claims on when a move may start are about `run_handler`, so nothing else may start one.
+claim never uses SealedHandler.run except [run_handler]
+claim never uses run_handler except [Queue.attempt]
+claim never uses Queue.attempt except [Queue.run_while_idle]
+
 // It's unique because a copy would run each relocation a second time.
 pub unique type Queue { backlog: Backlog }
 
@@ -44,6 +50,7 @@ pub fn Queue.new(policy: RetryPolicy) -> Queue {
 }
 
 // Takes the result of a patrol read. If the block needs moving, `relocate` is kept until idle time.
+// Calling a handler needs `tasks`, so leaving that out of `uses` keeps one from starting here.
 pub fn Queue.report(edit self, reading: Reading, take relocate: Handler) -> Verdict
     uses Clock, Drive {
   claim (result == :healthy) == (reading.corrected_bits <= reading.threshold)
@@ -53,6 +60,14 @@ pub fn Queue.report(edit self, reading: Reading, take relocate: Handler) -> Verd
       and (old @backlog).waiting.get(reading.block)?.reading.generation != reading.generation
   } else {
     identical(self, old self)
+  }
+
+  // The new move is due at once, and has the handler that came with the reading.
+  claim if result == :queued {
+    @backlog.waiting.get(reading.block) is some(added)
+      and added.handler.holds(old relocate)
+      and last Clock.monotonic() returned now
+      and added.due == now
   }
 
   // Only a reading of the data that's in the block now is queued.
@@ -99,7 +114,8 @@ pub fn Queue.report(edit self, reading: Reading, take relocate: Handler) -> Verd
     @backlog.drop(stale, reading.generation)
   }
 
-  @backlog.enqueue(Relocation { reading, due: Clock.monotonic(), handler: relocate })
+  handler = SealedHandler(relocate)
+  @backlog.enqueue(Relocation { reading, due: Clock.monotonic(), handler })
   :queued
 }
 
@@ -139,6 +155,10 @@ pub fn Queue.run_while_idle(edit self) uses Clock, Drive, tasks {
 fn must_stop() -> Bool { tasks.is_canceled() or not Drive.is_idle() }
 
 fn Queue.attempt(edit self, block: Block) {
+  // It only starts the relocation that was stored for this block, and at most once.
+  claim before run_handler(relocation) { identical((old @backlog).waiting.get(block), relocation) }
+  claim run_handler.calls.size <= 1
+
   // A move is only called completed if its handler succeeded, and is only dropped for an erase.
   claim before Backlog.complete(_, _) { run_handler returned _ }
   claim before Backlog.drop(_, _, found) { last Drive.erase_generation(block) returned found }
@@ -167,8 +187,12 @@ fn Queue.attempt(edit self, block: Block) {
   @backlog.complete(ticket)
 }
 
-// Call a handler only through this, since the claims on when a move may start are about its calls.
-fn run_handler(relocation: Relocation) { relocation.handler() }
+fn run_handler(relocation: Relocation) {
+  claim before SealedHandler.run(handler) { identical(handler, relocation.handler) }
+  claim SealedHandler.run.calls.size == 1
+
+  relocation.handler.run()
+}
 
 // Returns when the next move may run, which may be in the past, or none if nothing is pending.
 pub fn Queue.next_due(self) -> MonotonicTime? { @backlog.next_turn()?.0 }

@@ -1,4 +1,4 @@
-import retirement { Drive, Move }
+import retirement { Block, Drive, Move }
 import runs
 import tasks
 import ./fake_drive { FakeDrive, Flash, blocks, new_queue, read_block, report }
@@ -68,6 +68,16 @@ test "a move whose block was erased is dropped without running" {
     queue.run_while_idle()
     expect Flash.copied == [2]
     expect queue.dropped() == [Move { reading, status: :dropped(1) }]
+  })
+}
+
+test "no block's handler runs after an erase, whatever its number" (block: Block) {
+  runs.keeping(() => {
+    var queue = new_queue()
+    _ = report(edit queue, read_block(block))
+    Flash.erase(block)
+    queue.run_while_idle()
+    expect Flash.copy_out.calls.is_empty() and blocks(queue.dropped()) == [block]
   })
 }
 
