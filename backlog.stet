@@ -117,6 +117,8 @@ pub fn Backlog.next_turn(self) -> (MonotonicTime, Block)? {
 }
 
 pub fn Backlog.dequeue(edit self, block: Block) -> Ticket {
+  proved require @waiting.has(block)
+
   relocation = @waiting.swap_remove(block) else panic("only a waiting block is dequeued")
   _ = @by_due.remove((relocation.due, block))
   Ticket { relocation }

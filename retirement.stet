@@ -155,18 +155,37 @@ pub fn Queue.run_while_idle(edit self) uses Clock, Drive, tasks {
 fn must_stop() -> Bool { tasks.is_canceled() or not Drive.is_idle() }
 
 fn Queue.attempt(edit self, block: Block) {
+  spec earlier = old @backlog
+  spec tried = earlier.waiting[block]
+
+  proved require @backlog.waiting.has(block)
+
   // It only starts the relocation that was stored for this block, and at most once.
-  claim before run_handler(relocation) { identical((old @backlog).waiting.get(block), relocation) }
+  claim before run_handler(relocation) { identical(relocation, tried) }
   claim run_handler.calls.size <= 1
 
   // A move is only called completed if its handler succeeded, and is only dropped for an erase.
   claim before Backlog.complete(_, _) { run_handler returned _ }
   claim before Backlog.drop(_, _, found) { last Drive.erase_generation(block) returned found }
 
+  // The lists say just what happened.
+  claim if run_handler returned _ {
+    @backlog.finished == earlier.finished + [tried.as_move(:completed)]
+      and @backlog.moved_in.get(block) == tried.reading.generation
+      and not @backlog.waiting.has(block)
+  } else if run_handler failed _ {
+    @backlog.finished == earlier.finished and identical(@backlog.moved_in, earlier.moved_in)
+  } else {
+    last Drive.erase_generation(block) returned found
+      and found != tried.reading.generation
+      and @backlog.finished == earlier.finished + [tried.as_move(:dropped(found))]
+      and identical(@backlog.moved_in, earlier.moved_in)
+      and not @backlog.waiting.has(block)
+  }
+
   // A failed move waits for its next delay, and shows the reason that its handler just gave.
   claim after run_handler(_) failed failure {
-    (old @backlog).waiting.get(block) is some(tried)
-      and @backlog.waiting.get(block) is some(next)
+    @backlog.waiting.get(block) is some(next)
       and last Clock.monotonic() returned now
       and next.is_retry_of(tried, failure.reason, now, @backlog.policy)
   }
@@ -190,6 +209,12 @@ fn Queue.attempt(edit self, block: Block) {
 fn run_handler(relocation: Relocation) {
   claim before SealedHandler.run(handler) { identical(handler, relocation.handler) }
   claim SealedHandler.run.calls.size == 1
+
+  // Its outcome is the handler's own.
+  claim if succeeds { SealedHandler.run returned _ }
+  claim if fails MoveFailed { reason } {
+    any SealedHandler.run(_) failed failure { failure.reason == reason }
+  }
 
   relocation.handler.run()
 }

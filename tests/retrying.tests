@@ -28,6 +28,32 @@ test "a failing move waits out each delay, which doubles up to the ceiling" {
   })
 }
 
+test "a move that never succeeds is never completed or given up" {
+  runs.keeping(() => {
+    var queue = new_queue()
+    _ = report(edit queue, read_block(1))
+    for failures in 1..=300 {
+      queue.run_while_idle()
+      expect queue.pending().map(move => move.retry?.failures) == [failures]
+      expect queue.take_finished().is_empty()
+      _ = tasks.sleep(5s)
+    }
+
+    expect Flash.copy_out.calls.size == 300
+  })
+}
+
+test "a handler's failure is retried, whatever its reason" (reason: Text) {
+  runs.keeping(() => {
+    var queue = new_queue()
+    _ = report(edit queue, read_block(1))
+    Flash.set_reason(reason)
+    queue.run_while_idle()
+    expect queue.pending().map(move => move.retry) == [Retry { failures: 1, reason, delay: 1s }]
+    expect queue.completed().is_empty() and Flash.copy_out.calls.size == 1
+  })
+}
+
 test "a move shows the reason for its latest failure, even once it has finished" {
   runs.keeping(() => {
     var queue = new_queue()
@@ -60,6 +86,23 @@ test "slow failures get their full delay, and are each tried once in a run" {
     queue.run_while_idle()
     expect queue.pending().map(move => move.status)
       == [:pending(started + 61s), :pending(started + 121s)]
+  })
+}
+
+fn copy_unless_canceled() {
+  if tasks.sleep(1m) != :woke { fail MoveFailed { reason: "canceled" } }
+}
+
+test "a handler that's cut short by a deadline is retried like any other" {
+  runs.keeping(() => {
+    var queue = new_queue()
+    _ = queue.report(read_block(1), () => copy_unless_canceled())
+    tasks.limit_waits(1s, () => queue.run_while_idle())
+    expect queue.pending()[0].retry == Retry { failures: 1, reason: "canceled", delay: 1s }
+
+    _ = tasks.sleep(1s)
+    queue.run_while_idle()
+    expect blocks(queue.completed()) == [1]
   })
 }
 

@@ -104,6 +104,25 @@ test "an erase by one move drops a later move in the same run" {
   })
 }
 
+test "a handler's outcome stands if its block is erased while it runs" {
+  runs.keeping(() => {
+    var queue = new_queue()
+    is_failing = each(false, true)
+    Flash.set_failing(is_failing)
+    _ = queue.report(read_block(1), () => {
+      Flash.erase(1)
+      Flash.copy_out(1)
+    })
+
+    queue.run_while_idle()
+    expect blocks(if is_failing { queue.pending() } else { queue.completed() }) == [1]
+    expect queue.dropped().is_empty()
+
+    // What has been written to the block since then hasn't been moved.
+    expect report(edit queue, read_block(1)) == :queued
+  })
+}
+
 test "a block that has been moved isn't queued again until it's erased" {
   runs.keeping(() => {
     var queue = new_queue()
