@@ -134,6 +134,14 @@ pub fn Queue.run_while_idle(edit self) uses Clock, Drive, tasks {
     any Clock.monotonic() returned now { relocation.due <= now }
   }
 
+  // Those answers are fresh. The drive is asked again for each move, and only a handler can wait,
+  // so no other task gets in between the answers and the start.
+  claim before run_handler(_) {
+    after Queue.attempt(_, _) returned _ { Drive.is_idle called and Drive.erase_generation called }
+  }
+
+  claim never uses tasks except [SealedHandler.run, tasks.is_canceled, Drive]
+
   // Unless it has to stop, it leaves no move that was due.
   claim (must_stop returned true)
     or any Clock.monotonic() returned now {
