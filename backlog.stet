@@ -99,6 +99,15 @@ pub spec fn Backlog.has_lost_none_of(self, earlier: Backlog) -> Bool {
     and (every move in earlier.finished { @finished.has(move) })
 }
 
+// Whether each block's last move is the one that `earlier` knew of, or else the one it had pending.
+pub spec fn Backlog.remembers_moves_of(self, earlier: Backlog) -> Bool {
+  every block: Block {
+    @moved_in.get(block) == earlier.moved_in.get(block)
+      or (earlier.waiting.get(block) is some(moved)
+        and @moved_in.get(block) == moved.reading.generation)
+  }
+}
+
 // Whether every other block's relocation is just as it was, with its delay and its handler.
 pub spec fn Backlog.only_changed(self, block: Block, earlier: Backlog) -> Bool {
   every other: Block {

@@ -40,11 +40,24 @@ claim never uses SealedHandler.run except [run_handler]
 claim never uses run_handler except [Queue.attempt]
 claim never uses Queue.attempt except [Queue.run_while_idle]
 
+// Nor may a move be added, finished or forgotten, except by the functions that claim when it is.
+claim never uses Backlog.new except [Queue.new]
+claim never uses Backlog.enqueue except [Queue.report, Queue.attempt]
+claim never uses Backlog.dequeue except [Queue.report, Queue.attempt]
+claim never uses Backlog.take_finished except [Queue.take_finished]
+
 // It's unique because a copy would run each relocation a second time.
 pub unique type Queue { backlog: Backlog }
+  claim every pub method { @backlog.policy == (old @backlog).policy }
+
+  // Only a run changes the record of what has been moved.
+  claim every pub method except [run_while_idle] {
+    identical(@backlog.moved_in, (old @backlog).moved_in)
+  }
 
 pub fn Queue.new(policy: RetryPolicy) -> Queue {
-  claim result.backlog.policy == policy
+  claim result.backlog.policy == policy and result.backlog.waiting.is_empty()
+  claim result.backlog.finished.is_empty() and result.backlog.moved_in.is_empty()
 
   Queue { backlog: Backlog(policy) }
 }
@@ -142,6 +155,18 @@ pub fn Queue.run_while_idle(edit self) uses Clock, Drive, tasks {
 
   claim never uses tasks except [SealedHandler.run, tasks.is_canceled, Drive]
 
+  // No data is copied twice, whether it was moved in this run or in an earlier one.
+  claim before run_handler(relocation) {
+    (old @backlog).moved_in.get(relocation.reading.block) != relocation.reading.generation
+      and every run_handler(moved) returned _ { moved.reading.block != relocation.reading.block }
+  }
+
+  claim every run_handler(moved) returned _ {
+    @backlog.moved_in.get(moved.reading.block) == moved.reading.generation
+  }
+
+  claim @backlog.remembers_moves_of(old @backlog)
+
   // Unless it has to stop, it leaves no move that was due.
   claim (must_stop returned true)
     or any Clock.monotonic() returned now {
@@ -154,6 +179,16 @@ pub fn Queue.run_while_idle(edit self) uses Clock, Drive, tasks {
   started = Clock.monotonic()
   while @backlog.next_turn() is some((due, block)) and due <= started {
     invariant @backlog.has_lost_none_of(old @backlog)
+    invariant @backlog.remembers_moves_of(old @backlog)
+    invariant every other, relocation in @backlog.waiting {
+      (old @backlog).waiting.get(other)?.reading == relocation.reading
+        and @backlog.moved_in.get(other) == (old @backlog).moved_in.get(other)
+    }
+
+    invariant every run_handler(moved) returned _ {
+      @backlog.moved_in.get(moved.reading.block) == moved.reading.generation
+        and not @backlog.waiting.has(moved.reading.block)
+    }
 
     if must_stop() { return }
     @attempt(block)
@@ -261,4 +296,9 @@ pub fn Queue.dropped(self) -> List<Move> {
 
 // Removes the completed and dropped moves from the lists, and returns them in the order in which
 // they finished. The queue keeps them until this is called, so call it from time to time.
-pub fn Queue.take_finished(edit self) -> List<Move> { @backlog.take_finished() }
+pub fn Queue.take_finished(edit self) -> List<Move> {
+  claim result == (old @backlog).finished and @backlog.finished.is_empty()
+  claim identical(@backlog.waiting, (old @backlog).waiting)
+
+  @backlog.take_finished()
+}
