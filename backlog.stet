@@ -59,6 +59,9 @@ pub type Backlog {
     @moved_in.get(block) != relocation.reading.generation
   }
 
+  // A finished move was either completed or dropped, so one of those two lists has it.
+  claim every move in @finished { move.status is not :pending(_) }
+
   // Every delay is within the policy's limits.
   claim every _, relocation in @waiting {
     if relocation.retry is some(retry) { @policy.first_delay <= retry.delay <= @policy.ceiling }
@@ -115,12 +118,20 @@ pub spec fn Backlog.only_changed(self, block: Block, earlier: Backlog) -> Bool {
   }
 }
 
+// Whether `block` is waiting, and no other fell due sooner, or at once with a lower number.
+pub spec fn Backlog.is_next(self, block: Block) -> Bool {
+  @waiting.get(block) is some(next)
+    and every other, relocation in @waiting { (next.due, block) <= (relocation.due, other) }
+}
+
 // Returns the due time and the block of the relocation that runs next.
 pub fn Backlog.next_turn(self) -> (MonotonicTime, Block)? {
   claim (result is none) == @waiting.is_empty()
   claim if result is some((due, block)) {
     @waiting.get(block)?.due == due and every _, other in @waiting { due <= other.due }
   }
+
+  claim if result is some((_, block)) { @is_next(block) }
 
   @by_due.first()?.key
 }

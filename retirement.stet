@@ -201,7 +201,7 @@ fn Queue.attempt(edit self, block: Block) {
   spec earlier = old @backlog
   spec tried = earlier.waiting[block]
 
-  proved require @backlog.waiting.has(block)
+  proved require @backlog.is_next(block)
 
   // It only starts the relocation that was stored for this block, and at most once.
   claim before run_handler(relocation) { identical(relocation, tried) }
@@ -263,7 +263,16 @@ fn run_handler(relocation: Relocation) {
 }
 
 // Returns when the next move may run, which may be in the past, or none if nothing is pending.
-pub fn Queue.next_due(self) -> MonotonicTime? { @backlog.next_turn()?.0 }
+pub fn Queue.next_due(self) -> MonotonicTime? {
+  // A caller that sleeps until then oversleeps no move, and doesn't wake for nothing.
+  claim (result is none) == @backlog.waiting.is_empty()
+  claim if result is some(due) {
+    (every _, relocation in @backlog.waiting { due <= relocation.due })
+      and any _, relocation in @backlog.waiting { due == relocation.due }
+  }
+
+  @backlog.next_turn()?.0
+}
 
 // Lists the moves that have yet to finish, in the order in which they'll run.
 pub fn Queue.pending(self) -> List<Move> {
@@ -276,21 +285,47 @@ pub fn Queue.pending(self) -> List<Move> {
     every j in 0..i { result[i].reading.block != result[j].reading.block }
   }
 
+  // Each is shown as it's stored, and they're in order.
+  claim every move in result {
+    @backlog.waiting.get(move.reading.block) is some(relocation)
+      and move == relocation.as_move(:pending(relocation.due))
+  }
+
+  claim every i in 1..result.size {
+    result[i - 1].status is :pending(sooner)
+      and result[i].status is :pending(due)
+      and (sooner, result[i - 1].reading.block) < (due, result[i].reading.block)
+  }
+
   @backlog.pending()
 }
 
 // Lists the moves that have failed at least once: the pending ones, and then those that finished.
 pub fn Queue.retried(self) -> List<Move> {
+  claim every move: Move {
+    result.has(move)
+      == (move.retry is not none and (@pending().has(move) or @backlog.finished.has(move)))
+  }
+
   (@pending() + @backlog.finished).filter(move => move.retry is not none)
 }
 
 // Lists the moves whose data was copied, in the order in which they finished.
 pub fn Queue.completed(self) -> List<Move> {
+  claim every move: Move {
+    result.has(move) == (@backlog.finished.has(move) and move.status == :completed)
+  }
+
   @backlog.finished.filter(move => move.status is :completed)
 }
 
 // Lists the moves whose blocks were erased first, in the order in which they were dropped.
 pub fn Queue.dropped(self) -> List<Move> {
+  // No finished move is missing from both this list and `completed`.
+  claim every move: Move {
+    result.has(move) == (@backlog.finished.has(move) and move.status != :completed)
+  }
+
   @backlog.finished.filter(move => move.status is :dropped(_))
 }
 
