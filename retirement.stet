@@ -167,6 +167,9 @@ pub fn Queue.run_while_idle(edit self) uses Clock, Drive, tasks {
 
   claim @backlog.remembers_moves_of(old @backlog)
 
+  // No move jumps the queue.
+  claim before Queue.attempt(queue, block) { queue.backlog.is_next(block) }
+
   // Unless it has to stop, it leaves no move that was due.
   claim (must_stop returned true)
     or any Clock.monotonic() returned now {
@@ -201,7 +204,7 @@ fn Queue.attempt(edit self, block: Block) {
   spec earlier = old @backlog
   spec tried = earlier.waiting[block]
 
-  proved require @backlog.is_next(block)
+  proved require @backlog.waiting.has(block)
 
   // It only starts the relocation that was stored for this block, and at most once.
   claim before run_handler(relocation) { identical(relocation, tried) }
