@@ -21,3 +21,10 @@ test "doubling doesn't overflow under the highest ceiling" {
 expect RetryPolicy(0s, 1s) fails :first_delay_not_positive
 expect RetryPolicy(-1s, 1s) fails :first_delay_not_positive
 expect RetryPolicy(2s, 1s) fails :ceiling_below_first_delay
+
+test "a refused policy says what's wrong with it" {
+  expect "{InvalidPolicy.first_delay_not_positive}"
+    == "the first retry delay has to be more than zero"
+  expect "{InvalidPolicy.ceiling_below_first_delay}"
+    == "the ceiling can't be below the first retry delay"
+}

@@ -1,4 +1,4 @@
-import retirement { Drive, Move, MoveFailed, Retry }
+import retirement { Drive, Move, MoveFailed, Queue, Retry, RetryPolicy }
 import runs
 import tasks
 import ./fake_drive { FakeDrive, Flash, blocks, new_queue, read_block, report }
@@ -25,6 +25,17 @@ test "a failing move waits out each delay, which doubles up to the ceiling" {
     queue.run_while_idle()
     expect Flash.copied == [1] and queue.pending().is_empty()
     expect queue.retried() == queue.completed() and queue.retried()[0].retry?.failures == 5
+  })
+}
+
+test "a run tries a failing move once, under the shortest delay and the longest" {
+  runs.keeping(() => {
+    delay = each(1us, Duration.from_ms(Int.max_value()))
+    var queue = Queue(RetryPolicy(delay, delay))
+    _ = report(edit queue, read_block(1))
+    queue.run_while_idle()
+    expect Flash.copy_out.calls.size == 1 and queue.pending()[0].retry?.delay == delay
+    expect queue.next_due() is some(due) and due > Clock.monotonic()
   })
 }
 

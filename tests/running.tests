@@ -22,6 +22,16 @@ test "each move runs once, oldest first" {
   })
 }
 
+test "one run goes through a long queue" {
+  runs.keeping(() => {
+    var queue = new_queue()
+    for block in reverse 0..2000 { _ = report(edit queue, read_block(block)) }
+    queue.run_while_idle()
+    expect Flash.copied == List.filled_by(2000, block => block)
+    expect blocks(queue.completed()) == Flash.copied and queue.next_due() is none
+  })
+}
+
 test "nothing runs while the drive is busy" {
   runs.keeping(() => {
     var queue = new_queue()
