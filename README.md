@@ -58,14 +58,27 @@ Your side has to keep to these:
 The queue is only in memory, so after a restart the next patrol fills it again. Queuing or running a move takes logarithmic time. A million moves, a third of them retried, took about a second and 430 MB.
 
 ## What's proved
-- A handler only starts if the drive's latest answers were that it's idle, and that the block is in the generation that was recorded at scheduling.
-- A block never has two moves pending, and `pending()` lists every one.
-- A block at or below its threshold is never queued. One above it is, unless it was erased since the reading, or the same data is already pending or moved.
-- A move's first delay is the configured one, and each later delay is double the last, up to the ceiling. No move starts before it's due.
-- Reporting and running lose no move: each stays pending until it's recorded as finished. It's only recorded as completed if its handler succeeded.
-- A block isn't queued in the generation in which it was last moved.
+- A handler only starts if the drive has just said that it's idle, and that the block is in the generation that was recorded at scheduling. Both are asked again for each move.
+- A block never has two moves pending.
+- A block at or below its threshold is never queued, and nor is a reading whose generation isn't the drive's. Any other is, with its own handler, unless the same data is already pending or moved.
+- A move's first delay is the configured one, and each later delay is double the last, up to the ceiling. A delay counts from the end of the failed attempt.
+- No move starts before it's due. Moves run in the order in which they fell due, and then by block number.
+- No move is lost. Each stays pending until it's listed as completed or dropped, and stays listed until `take_finished()` returns it.
+- A move is completed exactly when its handler succeeds, and is only dropped if the drive gives another generation for its block. A move that fails is kept, with its count of failures and its handler's latest reason.
+- A block isn't queued, and its handler doesn't start, in the generation in which it was last moved.
+- `pending()` lists each pending move once, in order, and `next_due()` is the earliest of their times. `retried()`, `completed()` and `dropped()` have all the moves that belong there, and no others.
 
-The compiler also refuses any path that takes a move out of the queue without completing, requeuing or dropping it.
+The compiler also refuses any other way to start a stored handler, any wait between the drive's answers and that start, and any path that takes a move out of the queue without completing, requeuing or dropping it.
+
+### Where the proofs stop
+- **At the call of your handler.** A proof can't name that call, so "starts", "succeeds" and "fails" above are about `SealedHandler.run` in handlers.stet. That's one line, which is given neither the block nor its retries. That it calls the handler once and passes on its outcome is only tested.
+- **At the drive's answers.** They're taken as true. That the same data is never moved twice also needs generations that never repeat, and a handler that doesn't fail once it has moved the data.
+- **At your own code.** The proofs don't cover what a handler or a provider does, or the state of the queue after a panic.
 
 ## What's only tested
-Examples and a plain model check that a delay counts from the end of the failed attempt, the order of the moves, that each runs its own handler, that a run goes on while the drive is idle and then ends, and the other lists and their reasons. A simulation with a host that erases blocks checks that no other task gets in between the checks and the handler's start.
+Examples and a plain model check these:
+- A run goes on while the drive is idle, stops when its task is canceled, tries each move at most once, and ends.
+- `retried()`, `completed()` and `dropped()` are in order, and list each move once.
+- The wording of `reason()`, and of a printed move.
+
+A simulation runs the queue beside a host that erases blocks and keeps the drive busy, and a script runs a million moves. One limit is checked at run time: a move that failed 2^56 times would panic.
