@@ -1,10 +1,10 @@
 // The housekeeping loop shares the drive with a host that erases blocks at any moment.
 
-import retirement { Drive, Queue, Reading }
+import retirement { Block, Drive, Queue, Reading }
 import runs
 import sim
 import tasks
-import ./fake_drive { FakeDrive, Flash, blocks, new_queue, read_block }
+import ./fake_drive { FakeDrive, Flash, blocks, new_queue, read_block, report }
 
 with Drive, Flash = FakeDrive {}
 
@@ -60,4 +60,35 @@ fn write_from_host() {
 
 test "no move starts on erased data or a busy drive, or is lost, while the host writes" {
   simulate(() => { _ = tasks.all(() => keep_house(), () => write_from_host()) })
+}
+
+// Runs five moves whose handlers never wait, and returns the blocks that are still pending.
+fn run_without_waits() -> List<Block> {
+  runs.keeping(() => {
+    var queue = new_queue()
+    for block in 0..5 { _ = report(edit queue, read_block(block)) }
+    queue.run_while_idle()
+    blocks(queue.pending())
+  })
+}
+
+fn wait_for_first_copy() {
+  while Flash.copied.is_empty() { _ = tasks.sleep(0s) }
+}
+
+test "a run stops when another task makes the drive busy, even if no handler waits" {
+  (left, _) = tasks.all(
+    () => run_without_waits(),
+    () => {
+      wait_for_first_copy()
+      Flash.set_idle(false)
+    },
+  )
+
+  expect Flash.copied == [0] and left == [1, 2, 3, 4]
+}
+
+test "a run stops when another task cancels it, even if no handler waits" {
+  left = tasks.cancel_when(() => run_without_waits(), () => wait_for_first_copy())
+  expect Flash.copied == [0] and left == [1, 2, 3, 4]
 }
