@@ -155,6 +155,11 @@ pub fn Queue.run_while_idle(edit self) uses Clock, Drive, tasks {
 
   claim never uses tasks except [SealedHandler.run, tasks.is_canceled, Drive]
 
+  // It never keeps the core for two moves in a row, so the host and a cancel can always get in.
+  claim before Queue.attempt(_, _) {
+    after Queue.attempt(_, _) returned _ { tasks.Tasks.sleep called }
+  }
+
   // No data is copied twice, whether it was moved in this run or in an earlier one.
   claim before run_handler(relocation) {
     (old @backlog).moved_in.get(relocation.reading.block) != relocation.reading.generation
