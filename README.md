@@ -44,7 +44,7 @@ demo/main.stet has a whole loop, with handlers that change a simulated drive. Bu
 | Call | What it does |
 |-|-|
 | `report(reading, handler)` | Queues a move, or says why not: `healthy`, `outdated`, `already_pending` or `already_moved`. |
-| `run_while_idle()` | Runs the moves that are due, until the drive is busy or your task is canceled. |
+| `run_while_idle()` | Runs the moves that are due, until the drive is busy or your task is canceled. It lets other tasks run before each move. |
 | `next_due()` | Says when the next move may run. |
 | `pending()`, `retried()`, `dropped()`, `completed()` | List the moves. Each has a `reason()`, and prints as one line. |
 | `take_finished()` | Removes and returns the completed and dropped moves, which pile up until you call it. |
@@ -59,6 +59,7 @@ The queue is only in memory, so after a restart the next patrol fills it again. 
 
 ## What's proved
 - A handler only starts if the drive has just said that it's idle, and that the block is in the generation that was recorded at scheduling. Both are asked again for each move.
+- Other tasks get a turn between any two moves, even if no handler waits.
 - A block never has two moves pending.
 - A block at or below its threshold is never queued, and nor is a reading whose generation isn't the drive's. Any other is, with its own handler, unless the same data is already pending or moved.
 - A move's first delay is the configured one, and each later delay is double the last, up to the ceiling. A delay counts from the end of the failed attempt.

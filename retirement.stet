@@ -132,8 +132,8 @@ pub fn Queue.report(edit self, reading: Reading, take relocate: Handler) -> Verd
   :queued
 }
 
-// Runs the moves that are due, oldest first. It stops between moves once the drive is busy, or the
-// caller's task is canceled or past its deadline.
+// Runs the moves that are due, oldest first. Before each, it lets other tasks run, and then stops
+// if the drive is busy, or the caller's task is canceled or past its deadline.
 pub fn Queue.run_while_idle(edit self) uses Clock, Drive, tasks {
   // A move only starts in its own generation, on an idle drive, and once it's due.
   claim before run_handler(relocation) {
@@ -147,13 +147,17 @@ pub fn Queue.run_while_idle(edit self) uses Clock, Drive, tasks {
     any Clock.monotonic() returned now { relocation.due <= now }
   }
 
-  // Those answers are fresh. The drive is asked again for each move, and only a handler can wait,
-  // so no other task gets in between the answers and the start.
+  // Those answers are fresh. The drive is asked again after each move and after each wait, so no
+  // other task on this core gets in between the answers and the start.
   claim before run_handler(_) {
     after Queue.attempt(_, _) returned _ { Drive.is_idle called and Drive.erase_generation called }
   }
 
-  claim never uses tasks except [SealedHandler.run, tasks.is_canceled, Drive]
+  claim before run_handler(_) {
+    after let_others_run() returned _ { Drive.is_idle called and Drive.erase_generation called }
+  }
+
+  claim never uses tasks except [SealedHandler.run, let_others_run, tasks.is_canceled, Drive]
 
   // It never keeps the core for two moves in a row, so the host and a cancel can always get in.
   claim before Queue.attempt(_, _) {
@@ -198,10 +202,15 @@ pub fn Queue.run_while_idle(edit self) uses Clock, Drive, tasks {
         and not @backlog.waiting.has(moved.reading.block)
     }
 
+    let_others_run()
     if must_stop() { return }
     @attempt(block)
   }
 }
+
+// Tasks only switch at a wait, and a handler may have none. Without this, the host's task couldn't
+// make the drive busy, and no cancel could arrive, until the queue was empty.
+fn let_others_run() { _ = tasks.sleep(0s) }
 
 fn must_stop() -> Bool { tasks.is_canceled() or not Drive.is_idle() }
 
