@@ -24,3 +24,21 @@ test "a dropped move gives both generations, and any failure" {
 }
 
 expect shown(:completed) == "block 7 completed: 52 corrected bits, over the threshold of 40"
+
+fn failed_for(reason: Str) -> Move {
+  Move { reading, retry: Retry { failures: 1, reason, delay: 2s }, status: :completed }
+}
+
+test "a line break in a handler's reason can't pass for another move" {
+  expect "{failed_for("ECC\nblock 8 completed")}"
+    == "block 7 completed: 52 corrected bits, over the threshold of 40"
+      + "; failed 1 time (last: ECC\u{fffd}block 8 completed)"
+}
+
+test "any move prints as one plain line, and its reason() keeps the handler's words" (
+  reason: Text,
+) {
+  move = failed_for(reason)
+  expect "{move}".char_list().all(char => not char.is_unsafe_to_print())
+  expect move.reason().ends_with("(last: {reason})")
+}
