@@ -23,3 +23,4 @@
 - If a block is erased while its handler is running, the handler's outcome stands, since the handler may have erased it itself.
 - `retried()` lists every move that has failed, even if it has since completed or been dropped.
 - A handler that fails because its task was canceled counts as a failure like any other.
+- A printed move shows each control character in its handler's reason as U+FFFD. `reason()` keeps them.

@@ -1,5 +1,7 @@
 // What a patrol read found, and what became of the move that it led to.
 
+import printf
+
 pub type Block = Int
 
 // Changes each time its block is erased, and never returns to an earlier value.
@@ -42,6 +44,7 @@ Move is Shown {
       :dropped(_) => "dropped"
     }
 
-    "block {@reading.block} {state}: {@reason()}"
+    // A handler's reason may hold line breaks, which would split an operator's listing.
+    "block {@reading.block} {state}: {printf.replace_control_chars(@reason())}"
   }
 }
