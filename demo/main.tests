@@ -1,3 +1,5 @@
+import retirement { Drive }
+import runs
 import system { FakeLog, FakeStdout }
 
 test "the demo completes, retries and drops a move" {
@@ -19,4 +21,15 @@ test "the demo completes, retries and drops a move" {
     "Dropped",
     "  block 3 dropped: erased since it was queued (generation 1 to 2)",
   ]
+}
+
+fn worn_drive() -> SimulatedDrive {
+  SimulatedDrive { blocks: List.filled(4, FlashBlock { corrected_bits: 52 }) }
+}
+
+test "the demo's loop rests while the drive is busy" with Drive, Flash = worn_drive() {
+  for _ in 0..10 { Drive.is_idle.answer_next(false) }
+  started = Clock.monotonic()
+  runs.keeping(() => keep_house(4))
+  expect Flash.copy_to_spare.calls.size == 3 and Clock.monotonic() - started >= 10ms
 }
