@@ -33,3 +33,12 @@ test "the demo's loop rests while the drive is busy" with Drive, Flash = worn_dr
   runs.keeping(() => keep_house(4))
   expect Flash.copy_to_spare.calls.size == 3 and Clock.monotonic() - started >= 10ms
 }
+
+test "the demo's loop rests between runs, whenever the drive is busy" (answers: List<Bool>)
+    with Drive, Flash = worn_drive() {
+  for is_idle in answers { Drive.is_idle.answer_next(is_idle) }
+  started = Clock.monotonic()
+  runs.keeping(() => keep_house(4))
+  busy_count = Drive.is_idle.calls.count(call => call.result == false)
+  expect Flash.copy_to_spare.calls.size == 3 and Clock.monotonic() - started >= busy_count * 1ms
+}
