@@ -45,7 +45,7 @@ demo/main.stet has a whole loop, with handlers that change a simulated drive. Bu
 |-|-|
 | `report(reading, handler)` | Queues a move, or says why not: `healthy`, `outdated`, `already_pending` or `already_moved`. |
 | `run_while_idle()` | Runs the moves that are due, until the drive is busy or your task is canceled. It lets other tasks run before each move. |
-| `next_due()` | Says when the next move may run. |
+| `next_due()` | Says when the next move may run. That stays in the past while the drive is busy, so rest between runs, as the demo does. |
 | `pending()`, `retried()`, `dropped()`, `completed()` | List the moves. Each has a `reason()`, and prints as one line. |
 | `take_finished()` | Removes and returns the completed and dropped moves, which pile up until you call it. |
 

@@ -280,6 +280,7 @@ fn run_handler(relocation: Relocation) {
 }
 
 // Returns when the next move may run, which may be in the past, or none if nothing is pending.
+// It stays in the past while the drive is busy, so a loop that sleeps until then needs a minimum.
 pub fn Queue.next_due(self) -> MonotonicTime? {
   // A caller that sleeps until then oversleeps no move, and doesn't wake for nothing.
   claim (result is none) == @backlog.waiting.is_empty()

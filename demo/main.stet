@@ -59,7 +59,8 @@ fn keep_house(block_count: Size) {
 
   Flash.rewrite(3)
   while queue.next_due() is some(due) {
-    if tasks.sleep(due - Clock.monotonic()) != :woke { return }
+    // A move stays due while the drive is busy, so the loop would spin without a shortest rest.
+    if tasks.sleep(max(due - Clock.monotonic(), 1ms)) != :woke { return }
     queue.run_while_idle()
     print_moves("Retried", queue.retried())
   }
