@@ -164,6 +164,11 @@ pub fn Queue.run_while_idle(edit self) uses Clock, Drive, tasks {
     after Queue.attempt(_, _) returned _ { tasks.Tasks.sleep called }
   }
 
+  // No move starts in a task that was canceled during the wait, or before it.
+  claim before run_handler(_) {
+    after let_others_run() returned _ { tasks.Tasks.canceled returned false }
+  }
+
   // No data is copied twice, whether it was moved in this run or in an earlier one.
   claim before run_handler(relocation) {
     (old @backlog).moved_in.get(relocation.reading.block) != relocation.reading.generation
@@ -179,8 +184,9 @@ pub fn Queue.run_while_idle(edit self) uses Clock, Drive, tasks {
   // No move jumps the queue.
   claim before Queue.attempt(queue, block) { queue.backlog.is_next(block) }
 
-  // Unless it has to stop, it leaves no move that was due.
-  claim (must_stop returned true)
+  // Unless it's canceled or the drive is busy, it leaves no move that was due.
+  claim (tasks.Tasks.canceled returned true)
+    or (Drive.is_idle returned false)
     or any Clock.monotonic() returned now {
       every _, relocation in @backlog.waiting { relocation.due > now }
     }
