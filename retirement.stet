@@ -181,6 +181,10 @@ pub fn Queue.run_while_idle(edit self) uses Clock, Drive, tasks {
 
   claim @backlog.remembers_moves_of(old @backlog)
 
+  // Only its own attempt changes a move, so nothing else can reset a delay or swap a handler.
+  claim only_attempts_changed(@backlog, old @backlog)
+  claim before Queue.attempt(queue, _) { only_attempts_changed(queue.backlog, old @backlog) }
+
   // No move jumps the queue.
   claim before Queue.attempt(queue, block) { queue.backlog.is_next(block) }
 
@@ -198,6 +202,7 @@ pub fn Queue.run_while_idle(edit self) uses Clock, Drive, tasks {
   while @backlog.next_turn() is some((due, block)) and due <= started {
     invariant @backlog.has_lost_none_of(old @backlog)
     invariant @backlog.remembers_moves_of(old @backlog)
+    invariant only_attempts_changed(@backlog, old @backlog)
     invariant every other, relocation in @backlog.waiting {
       (old @backlog).waiting.get(other)?.reading == relocation.reading
         and @backlog.moved_in.get(other) == (old @backlog).moved_in.get(other)
@@ -211,6 +216,16 @@ pub fn Queue.run_while_idle(edit self) uses Clock, Drive, tasks {
     let_others_run()
     if must_stop() { return }
     @attempt(block)
+  }
+}
+
+// Whether each waiting relocation is as it was in `earlier`, or as an attempt at it left it.
+spec fn only_attempts_changed(backlog: Backlog, earlier: Backlog) -> Bool {
+  every block, relocation in backlog.waiting {
+    identical(some(relocation), earlier.waiting.get(block))
+      or any Queue.attempt(queue, tried) returned _ {
+        tried == block and identical(some(relocation), queue.backlog.waiting.get(block))
+      }
   }
 }
 
