@@ -165,6 +165,7 @@ pub fn Queue.run_while_idle(edit self) uses Clock, Drive, tasks {
   }
 
   // No move starts in a task that was canceled during the wait, or before it.
+  claim before run_handler(_) { let_others_run called }
   claim before run_handler(_) {
     after let_others_run() returned _ { tasks.Tasks.canceled returned false }
   }
