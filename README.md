@@ -2,7 +2,7 @@
 A package for a flash controller's housekeeping loop. It moves data off blocks whose corrected-bit counts have climbed, before the errors become uncorrectable. You report each patrol read, with a handler that relocates the block. The queue keeps one move for each worrying block, runs it when the drive is idle, retries it after a growing delay, and drops it if the block was erased in the meantime.
 
 ## Using it
-Add it with `stet add DIR flash/retirement`, and put `may use Clock, tasks` below its entry in your package.stet.
+Add it with `stet add DIR flash/retirement`, and put `may use Clock, tasks` below its entry in your package.stet. Don't mark it `trusted`, or copy it into your own source: the compiler then holds your handlers to its claims, and refuses one that sleeps, reads the clock or asks `Drive`.
 
 ```stet
 import flash/retirement { Block, Drive, Generation, MoveFailed, Queue, Reading, RetryPolicy }
@@ -52,34 +52,35 @@ demo/main.stet has a whole loop, with handlers that change a simulated drive. Bu
 Your side has to keep to these:
 - **Keep the queue inside `runs.keeping`,** since it holds your handlers. Provide `Drive`, and any port that a handler uses, around that call. A provider that handlers change has to be a `shared type`.
 - **A block's generation changes at every erase, and never repeats.** Read it before the block, so that a count is never paired with a later generation than its own.
-- **A handler that waits has to guard its own block.** The generation is checked just before the handler starts. If the host can erase or write the block during the copy, lock it, or check again before you remap it.
-- **Fail with `MoveFailed` to get a retry.** A handler's panic isn't caught.
+- **A handler has to guard its own block if it waits, or if the host runs on another core or in hardware.** The generation is checked just before the handler starts, and the host can erase or write the block after that. So lock the block and check its generation again, or check again as you remap it.
+- **Fail with `MoveFailed` to get a retry.** A handler's panic isn't caught, and the queue is lost with it. To get a retry instead, do the handler's work inside `tasks.isolated`.
 
-The queue is only in memory, so after a restart the next patrol fills it again. Queuing or running a move takes logarithmic time. A million moves, a third of them retried, took about a second and 430 MB.
+The queue is only in memory, so after a restart the next patrol fills it again, even with a block that was moved and hasn't been erased yet. Queuing or running a move takes logarithmic time. A million moves, a third of them retried, took about a second and 430 MB.
 
 ## What's proved
 - A handler only starts if the drive has just said that it's idle, and that the block is in the generation that was recorded at scheduling. Both are asked again for each move.
-- Other tasks get a turn between any two moves, even if no handler waits.
+- Other tasks get a turn between any two moves, even if no handler waits. No handler starts once the run's task is canceled.
+- A run only leaves a move that was due when it began if its task is canceled, or the drive has said that it's busy.
 - A block never has two moves pending.
 - A block at or below its threshold is never queued, and nor is a reading whose generation isn't the drive's. Any other is, with its own handler, unless the same data is already pending or moved.
-- A move's first delay is the configured one, and each later delay is double the last, up to the ceiling. A delay counts from the end of the failed attempt.
+- A move's first delay is the configured one, and each later delay is double the last, up to the ceiling. A delay counts from the end of the failed attempt, and no other move or reading resets it, unless the block was erased.
 - No move starts before it's due. Moves run in the order in which they fell due, and then by block number.
 - No move is lost. Each stays pending until it's listed as completed or dropped, and stays listed until `take_finished()` returns it.
 - A move is completed exactly when its handler succeeds, and is only dropped if the drive gives another generation for its block. A move that fails is kept, with its count of failures and its handler's latest reason.
 - A block isn't queued, and its handler doesn't start, in the generation in which it was last moved.
 - `pending()` lists each pending move once, in order, and `next_due()` is the earliest of their times. `retried()`, `completed()` and `dropped()` have all the moves that belong there, and no others.
 
-The compiler also refuses any other way to start a stored handler, any wait between the drive's answers and that start, and any path that takes a move out of the queue without completing, requeuing or dropping it.
+Nothing waits between the drive's answers and a handler's start. The compiler also refuses any other way to start a stored handler, and any path that takes a move out of the queue without completing, requeuing or dropping it.
 
 ### Where the proofs stop
 - **At the call of your handler.** A proof can't name that call, so "starts", "succeeds" and "fails" above are about `SealedHandler.run` in handlers.stet. That's one line, which is given neither the block nor its retries. That it calls the handler once and passes on its outcome is only tested.
-- **At the drive's answers.** They're taken as true. That the same data is never moved twice also needs generations that never repeat, and a handler that doesn't fail once it has moved the data.
+- **At the drive's answers.** They're taken as true, and only tasks on the queue's own core are kept from changing them before the handler starts. That the same data is never moved twice also needs generations that never repeat, and a handler that doesn't fail once it has moved the data.
 - **At your own code.** The proofs don't cover what a handler or a provider does, or the state of the queue after a panic.
 
 ## What's only tested
 Examples and a plain model check these:
-- A run goes on while the drive is idle, stops when its task is canceled, tries each move at most once, and ends.
+- A run tries each move at most once, and ends.
 - `retried()`, `completed()` and `dropped()` are in order, and list each move once.
-- The wording of `reason()`, and of a printed move.
+- The wording of `reason()`, and that a move prints as one line.
 
 A simulation runs the queue beside a host that erases blocks and keeps the drive busy, and a script runs a million moves. One limit is checked at run time: a move that failed 2^56 times would panic.
