@@ -1,28 +1,52 @@
 # Notes
 
 ## Open questions about the spec
-- **Should a move ever be given up?** The spec sets no limit on attempts, so a failing move is retried at the ceiling until it succeeds or its block is erased.
-- **May a block be queued again after its data has moved?** Until it's erased, it still reads badly, but what it holds is an old copy. So it isn't queued again in the same erase generation. That takes it that nothing more is written to a moved block before its erase. The record is only in memory, so a restart forgets it.
-- **What if the ceiling is below the first delay?** No delay could then be both capped at the one and no shorter than the other, so that policy is refused. So is a first delay of zero or less, which would never grow.
-- **Is the threshold one for the drive, or one for each block?** The spec says "its threshold", so each reading brings its own.
-- **How soon should an erased block's move be dropped?** It never runs, but it stays listed as pending until its turn comes, which may be a whole ceiling away, or until the rewritten block is queued in its place. Dropping it at the block's next healthy reading would cost a question to the drive.
-- **What if a block is erased while its handler is running?** The handler's outcome stands, since it may have erased the block itself. So a handler that doesn't guard its block can be listed as completed for a copy of stale data. Checking again afterward would list a handler's own erase as a drop.
-- **Should a `trusted` import be supported?** The compiler then refuses a handler that sleeps, reads the clock or asks `Drive`, so the README says not to. Allowing it means excepting handlers from the claims about those calls, which weakens them.
+None.
 
 ## Rules that must always hold
 1. A move never starts on a block that was erased after the move was scheduled.
 2. A block never has two moves pending.
-3. Each retry waits twice as long as the one before, but never longer than the ceiling, and never less than the first delay.
+3. Each retry waits twice as long as the one before, but never longer than the ceiling, and never less than the first delay. No reading shortens a delay.
 4. A block whose count is at or below its threshold is never queued.
 5. No move is lost: it stays pending until it's listed as completed or dropped.
-6. A move only starts while the drive is idle.
+6. Only an urgent move ever starts on a busy drive, and only if the queue has a busy gap. At least the gap passes from the end of one such attempt to the start of the next.
 7. The same data is never moved twice.
+8. No ordinary move starts while an urgent one that was due when the run began has yet to be tried.
 
 ## Other rules
-- Moves run in the order in which they fell due, and then by block number. A higher count doesn't jump the queue.
+### Readings
+- Each reading brings its own threshold, and may bring a critical level. It's critical if its count is above both, and is then queued as an urgent move.
+- A healthy, outdated or already moved reading changes nothing, however high its count.
+- Any other reading of data that has a pending move raises that move's worst count, if it's higher. If it's critical and the move was ordinary, the move becomes urgent and the answer is `escalated`. Otherwise it's `already_pending`. The move keeps its first reading, its handler, its failures and its due time.
+- A reading is judged by its own count and level, and not by the move's worst count. So one that's below the worst count can still escalate.
+- A move stays urgent until it finishes, with the level that first made it so.
+- When a rewritten block is queued in place of its old move, the new move inherits nothing.
+- A block whose data has moved isn't queued again in the same erase generation, since what it holds is an old copy. That takes it that nothing more is written to it before its erase. A restart forgets what was moved.
+
+### Order
+- Of the moves that were due when a run began, urgent ones go first: by fewest failures, then highest worst count, then earliest due, then lowest block number. One that's backing off holds up nothing.
+- Ordinary moves follow in the order in which they fell due, and then by block number, whatever their counts.
+- The pending list has all the urgent moves in their order, due or not, and then the ordinary ones.
 - One run tries each move at most once, however long it takes.
-- A later reading in the same generation doesn't change a pending move, even if it's healthy.
-- When a rewritten block is queued in place of its old move, the new move starts with no failures.
-- `retried()` lists every move that has failed, even if it has since completed or been dropped, until `take_finished()` removes it.
+
+### A busy drive
+- A busy gap of zero or less is refused.
+- The gap counts from the end of the last attempt that began on a busy drive, whether it succeeded or failed. Dropping a move doesn't use it, and an attempt that begins on an idle drive neither uses nor resets it.
+- A run that can start nothing returns without waiting for the gap. A cancel stops urgent moves too.
+- The next busy start is the earliest due time of an urgent move, or the end of the gap if that's later. There's none without a gap or an urgent move. The next due time is the earliest of all the moves.
+
+### Failures and erases
+- A move is never given up. It's retried at the ceiling until it succeeds or its block is erased.
+- A ceiling below the first delay is refused, and so is a first delay of zero or less.
 - A handler that fails because its task was canceled counts as a failure like any other.
+- An erased block's move stays listed as pending until its turn comes, or until the rewritten block is queued in its place. A healthy reading doesn't drop it. On a busy drive, its turn only comes when it could have started, so not during the gap.
+- If a block is erased while its handler is running, the handler's outcome stands, since it may have erased the block itself.
+
+### What operators see
+- In the reason of a pending or completed move, the threshold is followed by ", risen to 71" if the count rose, then by "; urgent (critical level 60)" if it's urgent, and then by any failures. A dropped move's reason has neither of the first two.
+- A completed or dropped move still gives the worst count and the urgency that it had when it finished.
+- `retried()` lists every move that has failed, even if it has since completed or been dropped, until `take_finished()` removes it.
 - A printed move shows each control character in its handler's reason as U+FFFD. `reason()` keeps them.
+
+### Importing
+- A `trusted` import isn't supported. The compiler then refuses a handler that sleeps, reads the clock or asks `Drive`.
