@@ -7,6 +7,7 @@ import ./retry { RetryPolicy }
 
 pub data Relocation {
   reading: Reading,
+  worst_count: Size,
   retry: Retry? = none,
   due: MonotonicTime,
   handler: SealedHandler,
@@ -14,8 +15,20 @@ pub data Relocation {
 
 pub fn Relocation.as_move(self, take status: Status) -> Move {
   claim result.reading == @reading and result.retry == @retry and result.status == old status
+  claim result.risen_to != @reading.corrected_bits
+  claim result.worst_count() == max(@worst_count, @reading.corrected_bits)
 
-  Move { reading: @reading, retry: @retry, status }
+  risen_to = if @worst_count > @reading.corrected_bits { some(@worst_count) } else { none }
+  Move { reading: @reading, retry: @retry, status, risen_to }
+}
+
+// Whether this is what `earlier` becomes when its data is read again, and is still worrying.
+pub spec fn Relocation.is_update_of(self, earlier: Relocation, reading: Reading) -> Bool {
+  @reading == earlier.reading
+    and identical(@handler, earlier.handler)
+    and @retry == earlier.retry
+    and @due == earlier.due
+    and @worst_count == max(earlier.worst_count, reading.corrected_bits)
 }
 
 // Whether this is what `failed` becomes when it fails for `reason` at the time `now`.
@@ -27,6 +40,7 @@ pub spec fn Relocation.is_retry_of(
   policy: RetryPolicy,
 ) -> Bool {
   @reading == failed.reading
+    and @worst_count == failed.worst_count
     and identical(@handler, failed.handler)
     and @retry is some(retry)
     and retry.reason == reason
@@ -144,6 +158,19 @@ pub fn Backlog.dequeue(edit self, block: Block) -> Ticket {
   Ticket { relocation }
 }
 
+// Brings a block's relocation up to date with a later reading of the same data.
+pub fn Backlog.update(edit self, reading: Reading) {
+  proved require @waiting.has(reading.block)
+  claim @waiting.get(reading.block) is some(next)
+    and next.is_update_of((old @waiting)[reading.block], reading)
+
+  pending = @waiting.get(reading.block) else panic("only a waiting block is updated")
+  if reading.corrected_bits <= pending.worst_count { return }
+
+  Ticket { relocation } = @dequeue(reading.block)
+  @enqueue(Relocation { ..relocation, worst_count: reading.corrected_bits })
+}
+
 pub fn Backlog.complete(edit self, take ticket: Ticket) {
   spec reading = old ticket.relocation.reading
 
@@ -169,11 +196,11 @@ pub fn Backlog.requeue(edit self, take ticket: Ticket, take reason: Text, now: M
     and next.is_retry_of(failed, old reason, now, @policy)
 
   Ticket { relocation } = take ticket
-  Relocation { reading, retry: previous, handler, .. } = take relocation
+  previous = relocation.retry
   delay = @policy.next_delay(previous?.delay)
   failures = Size.of((previous?.failures else 0) + 1) else panic("no move fails 2^56 times")
   retry = Retry { failures, reason, delay }
-  @enqueue(Relocation { reading, retry, due: now + delay, handler })
+  @enqueue(Relocation { ..relocation, retry, due: now + delay })
 }
 
 // Drops a relocation whose block was found in another generation.

@@ -21,13 +21,21 @@ pub type Status =
 pub data Retry { failures: Size, reason: Text, delay: Duration }
 
 // A relocation, as operators see it. Its reading is the one that it was queued for.
-pub data Move { reading: Reading, retry: Retry? = none, status: Status }
+pub data Move {
+  reading: Reading,
+  retry: Retry? = none,
+  status: Status,
+  risen_to: Size? = none,  // The highest count of a later reading, if that's above the first's.
+}
+
+pub fn Move.worst_count(self) -> Size { @risen_to else @reading.corrected_bits }
 
 // Says why the move was queued, or why it was dropped, and then why it last failed, if it has.
 pub fn Move.reason(self) -> Text {
   cause = match @status {
     :pending(_) | :completed => {
-      "{@reading.corrected_bits} corrected bits, over the threshold of {@reading.threshold}"
+      rise = if @risen_to is some(count) { ", risen to {count}" } else { "" }
+      "{@reading.corrected_bits} corrected bits, over the threshold of {@reading.threshold}{rise}"
     }
     :dropped(found) => "erased since it was queued (generation {@reading.generation} to {found})"
   }

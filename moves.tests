@@ -25,6 +25,13 @@ test "a dropped move gives both generations, and any failure" {
 
 expect shown(:completed) == "block 7 completed: 52 corrected bits, over the threshold of 40"
 
+test "a count that rose follows the threshold, unless the move was dropped" {
+  move = Move { reading, status: each(:pending(Clock.monotonic()), :completed), risen_to: 71 }
+  expect move.reason() == "52 corrected bits, over the threshold of 40, risen to 71"
+  expect Move { ..move, status: :dropped(4) }.reason()
+    == "erased since it was queued (generation 3 to 4)"
+}
+
 fn failed_for(reason: Str) -> Move {
   Move { reading, retry: Retry { failures: 1, reason, delay: 2s }, status: :completed }
 }

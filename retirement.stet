@@ -71,6 +71,10 @@ pub fn Queue.report(edit self, reading: Reading, take relocate: Handler) -> Verd
     @backlog.waiting.get(reading.block)?.reading == reading
       and @backlog.waiting.get(reading.block)?.retry is none
       and (old @backlog).waiting.get(reading.block)?.reading.generation != reading.generation
+  } else if result == :already_pending {
+    (old @backlog).waiting.get(reading.block) is some(earlier)
+      and @backlog.waiting.get(reading.block) is some(next)
+      and next.is_update_of(earlier, reading)
   } else {
     identical(self, old self)
   }
@@ -79,12 +83,13 @@ pub fn Queue.report(edit self, reading: Reading, take relocate: Handler) -> Verd
   claim if result == :queued {
     @backlog.waiting.get(reading.block) is some(added)
       and added.handler.holds(old relocate)
+      and added.worst_count == reading.corrected_bits
       and last Clock.monotonic() returned now
       and added.due == now
   }
 
-  // Only a reading of the data that's in the block now is queued.
-  claim if result == :queued {
+  // Only a reading of the data that's in the block now is queued, or changes a move.
+  claim if result is :queued | :already_pending {
     last Drive.erase_generation(block) returned found
       and block == reading.block
       and found == reading.generation
@@ -120,15 +125,23 @@ pub fn Queue.report(edit self, reading: Reading, take relocate: Handler) -> Verd
   if @backlog.moved_in.get(reading.block) == reading.generation { return :already_moved }
 
   if @backlog.waiting.get(reading.block)?.reading.generation is some(scheduled_in) {
-    if scheduled_in == reading.generation { return :already_pending }
+    if scheduled_in == reading.generation {
+      @backlog.update(reading)
+      return :already_pending
+    }
 
     // The pending move was for data that's gone, and mustn't stand in the way of this one.
     stale = @backlog.dequeue(reading.block)
     @backlog.drop(stale, reading.generation)
   }
 
-  handler = SealedHandler(relocate)
-  @backlog.enqueue(Relocation { reading, due: Clock.monotonic(), handler })
+  @backlog.enqueue(Relocation {
+    reading,
+    worst_count: reading.corrected_bits,
+    due: Clock.monotonic(),
+    handler: SealedHandler(relocate),
+  })
+
   :queued
 }
 

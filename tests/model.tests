@@ -1,6 +1,6 @@
 // Compares the queue with a plain model, written from SPEC.md and NOTES.md, over generated steps.
 
-import retirement { Drive, Move, Reading, Retry, Verdict }
+import retirement { Drive, Move, Reading, Retry, Status, Verdict }
 import runs
 import tasks
 import ./fake_drive { FakeDrive, Flash, new_queue, read_block, report, threshold }
@@ -27,12 +27,24 @@ type Step =
 // The delays of new_queue's policy. The last one repeats.
 const delays = [1s, 2s, 4s, 5s]
 
-data Waiting { reading: Reading, due: MonotonicTime, failures: Size = 0, reason: Text = "" }
+data Waiting {
+  reading: Reading,
+  due: MonotonicTime,
+  worst: Size,
+  failures: Size = 0,
+  reason: Text = "",
+}
+
 type Model { waiting: List<Waiting> = [], finished: List<Move> = [], moved: List<Reading> = [] }
 
 fn Waiting.retry(self) -> Retry? {
   if @failures == 0 { return none }
   Retry { failures: @failures, reason: @reason, delay: delays[min(@failures, 4) - 1] }
+}
+
+fn Waiting.shown_as(self, take status: Status) -> Move {
+  risen_to = if @worst == @reading.corrected_bits { none } else { some(@worst) }
+  Move { reading: @reading, retry: @retry(), status, risen_to }
 }
 
 fn is_same_data(a: Reading, b: Reading) -> Bool {
@@ -43,15 +55,17 @@ fn Model.report(edit self, reading: Reading) -> Verdict {
   if reading.corrected_bits <= reading.threshold { return :healthy }
   if reading.generation != Drive.erase_generation(reading.block) { return :outdated }
   if @moved.any(other => is_same_data(other, reading)) { return :already_moved }
-  if @waiting.any(other => is_same_data(other.reading, reading)) { return :already_pending }
+  if edit @waiting.first_where(other => is_same_data(other.reading, reading)) is some(move) {
+    move.worst = max(move.worst, reading.corrected_bits)
+    return :already_pending
+  }
 
   if @waiting.find_where(other => other.reading.block == reading.block) is some(at) {
     stale = @waiting.remove(at)
-    status = retirement.Status.dropped(reading.generation)
-    @finished.push(Move { reading: stale.reading, retry: stale.retry(), status })
+    @finished.push(stale.shown_as(:dropped(reading.generation)))
   }
 
-  @waiting.push(Waiting { reading, due: Clock.monotonic() })
+  @waiting.push(Waiting { reading, due: Clock.monotonic(), worst: reading.corrected_bits })
   :queued
 }
 
@@ -70,22 +84,18 @@ fn Model.run(edit self, failure: Str?) {
     if move.due > now {
       @waiting.push(move)
     } else if generation != reading.generation {
-      @finished.push(Move { reading, retry: move.retry(), status: :dropped(generation) })
+      @finished.push(move.shown_as(:dropped(generation)))
     } else if failure is some(reason) {
       due = now + delays[min(move.failures, 3)]
-      @waiting.push(Waiting { reading, due, failures: move.failures + 1, reason })
+      @waiting.push(Waiting { ..move, due, failures: move.failures + 1, reason })
     } else {
       @moved.push(reading)
-      @finished.push(Move { reading, retry: move.retry(), status: :completed })
+      @finished.push(move.shown_as(:completed))
     }
   }
 }
 
-fn Model.pending(self) -> List<Move> {
-  @in_order().map(move => {
-    Move { reading: move.reading, retry: move.retry(), status: :pending(move.due) }
-  })
-}
+fn Model.pending(self) -> List<Move> { @in_order().map(move => move.shown_as(:pending(move.due))) }
 
 test "the queue agrees with a plain model" (steps: List<Step>) {
   runs.keeping(() => {

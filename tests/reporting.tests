@@ -1,4 +1,4 @@
-import retirement { Drive, Reading }
+import retirement { Drive, Move, Reading }
 import runs
 import tasks
 import ./fake_drive { FakeDrive, Flash, blocks, new_queue, read_block, report, threshold }
@@ -23,15 +23,27 @@ test "each block is judged by its own threshold" {
   })
 }
 
-test "later readings leave a block's pending move as it is" {
+test "later readings only raise the worst count of a block's pending move" {
   runs.keeping(() => {
     var queue = new_queue()
     _ = report(edit queue, read_block(7, 50))
     before = queue.pending()
     _ = tasks.sleep(1s)
-    expect report(edit queue, read_block(7, 60)) == :already_pending
+    for bits in [45, 50] {
+      expect report(edit queue, read_block(7, bits)) == :already_pending
+    }
+
+    expect queue.pending() == before and before[0].worst_count() == 50
+
+    for bits in [60, 55] {
+      expect report(edit queue, read_block(7, bits)) == :already_pending
+    }
+
     expect report(edit queue, read_block(7, 0)) == :healthy
-    expect queue.pending() == before
+    expect report(edit queue, Reading { ..read_block(7, 90), threshold: 90 }) == :healthy
+    expect report(edit queue, Reading { ..read_block(7, 90), generation: 1 }) == :outdated
+    expect queue.pending() == [Move { ..before[0], risen_to: 60 }]
+    expect queue.pending()[0].worst_count() == 60
   })
 }
 
