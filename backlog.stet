@@ -8,18 +8,21 @@ import ./retry { RetryPolicy }
 pub data Relocation {
   reading: Reading,
   worst_count: Size,
+  urgent_level: Size?,
   retry: Retry? = none,
   due: MonotonicTime,
   handler: SealedHandler,
 }
 
+pub fn Relocation.is_urgent(self) -> Bool { @urgent_level is not none }
+
 pub fn Relocation.as_move(self, take status: Status) -> Move {
   claim result.reading == @reading and result.retry == @retry and result.status == old status
-  claim result.risen_to != @reading.corrected_bits
+  claim result.urgent_level == @urgent_level and result.risen_to != @reading.corrected_bits
   claim result.worst_count() == max(@worst_count, @reading.corrected_bits)
 
   risen_to = if @worst_count > @reading.corrected_bits { some(@worst_count) } else { none }
-  Move { reading: @reading, retry: @retry, status, risen_to }
+  Move { reading: @reading, retry: @retry, status, risen_to, urgent_level: @urgent_level }
 }
 
 // Whether this is what `earlier` becomes when its data is read again, and is still worrying.
@@ -29,6 +32,7 @@ pub spec fn Relocation.is_update_of(self, earlier: Relocation, reading: Reading)
     and @retry == earlier.retry
     and @due == earlier.due
     and @worst_count == max(earlier.worst_count, reading.corrected_bits)
+    and @urgent_level == (earlier.urgent_level else reading.urgent_level())
 }
 
 // Whether this is what `failed` becomes when it fails for `reason` at the time `now`.
@@ -41,6 +45,7 @@ pub spec fn Relocation.is_retry_of(
 ) -> Bool {
   @reading == failed.reading
     and @worst_count == failed.worst_count
+    and @urgent_level == failed.urgent_level
     and identical(@handler, failed.handler)
     and @retry is some(retry)
     and retry.reason == reason
@@ -158,17 +163,25 @@ pub fn Backlog.dequeue(edit self, block: Block) -> Ticket {
   Ticket { relocation }
 }
 
-// Brings a block's relocation up to date with a later reading of the same data.
-pub fn Backlog.update(edit self, reading: Reading) {
+// Brings a block's relocation up to date with a later reading of the same data, and returns whether
+// that made it urgent.
+pub fn Backlog.update(edit self, reading: Reading) -> Bool {
+  spec earlier = (old @waiting)[reading.block]
+
   proved require @waiting.has(reading.block)
-  claim @waiting.get(reading.block) is some(next)
-    and next.is_update_of((old @waiting)[reading.block], reading)
+  claim @waiting.get(reading.block) is some(next) and next.is_update_of(earlier, reading)
+  claim result == (not earlier.is_urgent() and reading.urgent_level() is not none)
 
   pending = @waiting.get(reading.block) else panic("only a waiting block is updated")
-  if reading.corrected_bits <= pending.worst_count { return }
+  worst_count = max(pending.worst_count, reading.corrected_bits)
+  urgent_level = pending.urgent_level else reading.urgent_level()
+  is_escalated = urgent_level != pending.urgent_level
+  if is_escalated or worst_count != pending.worst_count {
+    Ticket { relocation } = @dequeue(reading.block)
+    @enqueue(Relocation { ..relocation, worst_count, urgent_level })
+  }
 
-  Ticket { relocation } = @dequeue(reading.block)
-  @enqueue(Relocation { ..relocation, worst_count: reading.corrected_bits })
+  is_escalated
 }
 
 pub fn Backlog.complete(edit self, take ticket: Ticket) {

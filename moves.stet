@@ -8,9 +8,25 @@ pub type Block = Int
 pub type Generation = Int
 
 // The result of one patrol read. Blocks wear differently, so each reading has its own threshold.
-pub data Reading { block: Block, generation: Generation, corrected_bits: Size, threshold: Size }
+pub data Reading {
+  block: Block,
+  generation: Generation,
+  corrected_bits: Size,
+  threshold: Size,
+  critical_level: Size? = none,  // A count above both this and the threshold makes a move urgent.
+}
 
 pub fn Reading.is_worrying(self) -> Bool { @corrected_bits > @threshold }
+
+// Returns the critical level if the reading is critical, and otherwise none.
+pub fn Reading.urgent_level(self) -> Size? {
+  claim (result is not none)
+    == (@critical_level is some(level) and @corrected_bits > max(level, @threshold))
+  claim result is none or result == @critical_level
+
+  level = try @critical_level
+  if @is_worrying() and @corrected_bits > level { level } else { none }
+}
 
 pub type Status =
   | pending(MonotonicTime)  // It may run from this time on.
@@ -25,17 +41,22 @@ pub data Move {
   reading: Reading,
   retry: Retry? = none,
   status: Status,
-  risen_to: Size? = none,  // The highest count of a later reading, if that's above the first's.
+  risen_to: Size? = none,      // The highest count of a later reading, if that's above the first's.
+  urgent_level: Size? = none,  // The critical level that made it urgent.
 }
 
 pub fn Move.worst_count(self) -> Size { @risen_to else @reading.corrected_bits }
+
+pub fn Move.is_urgent(self) -> Bool { @urgent_level is not none }
 
 // Says why the move was queued, or why it was dropped, and then why it last failed, if it has.
 pub fn Move.reason(self) -> Text {
   cause = match @status {
     :pending(_) | :completed => {
       rise = if @risen_to is some(count) { ", risen to {count}" } else { "" }
-      "{@reading.corrected_bits} corrected bits, over the threshold of {@reading.threshold}{rise}"
+      urgency = if @urgent_level is some(level) { "; urgent (critical level {level})" } else { "" }
+      "{@reading.corrected_bits} corrected bits, over the threshold of {@reading.threshold}"
+        + "{rise}{urgency}"
     }
     :dropped(found) => "erased since it was queued (generation {@reading.generation} to {found})"
   }

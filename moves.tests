@@ -32,6 +32,16 @@ test "a count that rose follows the threshold, unless the move was dropped" {
     == "erased since it was queued (generation 3 to 4)"
 }
 
+test "urgency comes between the rise and the failures, unless the move was dropped" {
+  cause = "52 corrected bits, over the threshold of 40"
+  failure = "; failed 1 time (last: ECC)"
+  move = Move { ..failed_for("ECC"), risen_to: 71, urgent_level: 50 }
+  expect move.reason() == "{cause}, risen to 71; urgent (critical level 50){failure}"
+  expect Move { ..move, risen_to: none }.reason() == "{cause}; urgent (critical level 50){failure}"
+  expect Move { ..move, status: :dropped(4) }.reason()
+    == "erased since it was queued (generation 3 to 4){failure}"
+}
+
 fn failed_for(reason: Str) -> Move {
   Move { reading, retry: Retry { failures: 1, reason, delay: 2s }, status: :completed }
 }

@@ -34,6 +34,7 @@ pub type Verdict =
   | outdated  // The block has been erased since it was read.
   | already_pending
   | already_moved  // The data has been copied out, and the block hasn't been erased since.
+  | escalated      // The data already had an ordinary move, which is now urgent.
 
 // The claims on when a move may start are about `run_handler`, so nothing else may start one.
 claim never uses SealedHandler.run except [run_handler]
@@ -71,10 +72,11 @@ pub fn Queue.report(edit self, reading: Reading, take relocate: Handler) -> Verd
     @backlog.waiting.get(reading.block)?.reading == reading
       and @backlog.waiting.get(reading.block)?.retry is none
       and (old @backlog).waiting.get(reading.block)?.reading.generation != reading.generation
-  } else if result == :already_pending {
+  } else if result is :already_pending | :escalated {
     (old @backlog).waiting.get(reading.block) is some(earlier)
       and @backlog.waiting.get(reading.block) is some(next)
       and next.is_update_of(earlier, reading)
+      and (result == :escalated) == (next.is_urgent() and not earlier.is_urgent())
   } else {
     identical(self, old self)
   }
@@ -84,12 +86,13 @@ pub fn Queue.report(edit self, reading: Reading, take relocate: Handler) -> Verd
     @backlog.waiting.get(reading.block) is some(added)
       and added.handler.holds(old relocate)
       and added.worst_count == reading.corrected_bits
+      and added.urgent_level == reading.urgent_level()
       and last Clock.monotonic() returned now
       and added.due == now
   }
 
   // Only a reading of the data that's in the block now is queued, or changes a move.
-  claim if result is :queued | :already_pending {
+  claim if result is :queued | :already_pending | :escalated {
     last Drive.erase_generation(block) returned found
       and block == reading.block
       and found == reading.generation
@@ -113,7 +116,7 @@ pub fn Queue.report(edit self, reading: Reading, take relocate: Handler) -> Verd
   }
 
   claim if result == :already_moved { @backlog.moved_in.get(reading.block) == reading.generation }
-  claim if result == :already_pending {
+  claim if result is :already_pending | :escalated {
     @backlog.waiting.get(reading.block)?.reading.generation == reading.generation
   }
 
@@ -126,8 +129,7 @@ pub fn Queue.report(edit self, reading: Reading, take relocate: Handler) -> Verd
 
   if @backlog.waiting.get(reading.block)?.reading.generation is some(scheduled_in) {
     if scheduled_in == reading.generation {
-      @backlog.update(reading)
-      return :already_pending
+      return if @backlog.update(reading) { :escalated } else { :already_pending }
     }
 
     // The pending move was for data that's gone, and mustn't stand in the way of this one.
@@ -138,6 +140,7 @@ pub fn Queue.report(edit self, reading: Reading, take relocate: Handler) -> Verd
   @backlog.enqueue(Relocation {
     reading,
     worst_count: reading.corrected_bits,
+    urgent_level: reading.urgent_level(),
     due: Clock.monotonic(),
     handler: SealedHandler(relocate),
   })

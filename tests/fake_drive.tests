@@ -51,6 +51,11 @@ pub fn read_block(block: Block, corrected_bits: Size = threshold + 1) -> Reading
   Reading { block, generation: Drive.erase_generation(block), corrected_bits, threshold }
 }
 
+// Reads a block as the ticket's cases do, with a critical level of 60.
+pub fn read_with_level(block: Block, corrected_bits: Size) -> Reading {
+  Reading { ..read_block(block, corrected_bits), critical_level: 60 }
+}
+
 pub fn report(edit queue: Queue, reading: Reading) -> Verdict {
   queue.report(reading, () => Flash.copy_out(reading.block))
 }

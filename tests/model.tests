@@ -15,6 +15,7 @@ type Seconds = Int where 1 <= it <= 6
 
 type Step =
   | patrol(FewBlocks, NearThreshold)
+  | patrol_with_level(FewBlocks, NearThreshold, NearThreshold)
   | patrol_then_erase(FewBlocks)
   | patrol_in(FewBlocks, FewGenerations)
   | erase(FewBlocks)
@@ -31,6 +32,7 @@ data Waiting {
   reading: Reading,
   due: MonotonicTime,
   worst: Size,
+  urgent_level: Size?,
   failures: Size = 0,
   reason: Text = "",
 }
@@ -44,7 +46,7 @@ fn Waiting.retry(self) -> Retry? {
 
 fn Waiting.shown_as(self, take status: Status) -> Move {
   risen_to = if @worst == @reading.corrected_bits { none } else { some(@worst) }
-  Move { reading: @reading, retry: @retry(), status, risen_to }
+  Move { reading: @reading, retry: @retry(), status, risen_to, urgent_level: @urgent_level }
 }
 
 fn is_same_data(a: Reading, b: Reading) -> Bool {
@@ -55,9 +57,14 @@ fn Model.report(edit self, reading: Reading) -> Verdict {
   if reading.corrected_bits <= reading.threshold { return :healthy }
   if reading.generation != Drive.erase_generation(reading.block) { return :outdated }
   if @moved.any(other => is_same_data(other, reading)) { return :already_moved }
+
+  is_critical = reading.critical_level is some(level) and reading.corrected_bits > level
+  urgent_level = if is_critical { reading.critical_level } else { none }
   if edit @waiting.first_where(other => is_same_data(other.reading, reading)) is some(move) {
     move.worst = max(move.worst, reading.corrected_bits)
-    return :already_pending
+    if not is_critical or move.urgent_level is not none { return :already_pending }
+    move.urgent_level = urgent_level
+    return :escalated
   }
 
   if @waiting.find_where(other => other.reading.block == reading.block) is some(at) {
@@ -65,7 +72,13 @@ fn Model.report(edit self, reading: Reading) -> Verdict {
     @finished.push(stale.shown_as(:dropped(reading.generation)))
   }
 
-  @waiting.push(Waiting { reading, due: Clock.monotonic(), worst: reading.corrected_bits })
+  @waiting.push(Waiting {
+    reading,
+    due: Clock.monotonic(),
+    worst: reading.corrected_bits,
+    urgent_level,
+  })
+
   :queued
 }
 
@@ -104,6 +117,10 @@ test "the queue agrees with a plain model" (steps: List<Step>) {
       match step {
         :patrol(block, bits) => {
           reading = read_block(block, bits)
+          expect report(edit queue, reading) == model.report(reading)
+        }
+        :patrol_with_level(block, bits, level) => {
+          reading = Reading { ..read_block(block, bits), critical_level: level }
           expect report(edit queue, reading) == model.report(reading)
         }
         :patrol_then_erase(block) => {
