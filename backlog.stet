@@ -4,6 +4,7 @@ import sorted
 import ./handlers { SealedHandler }
 import ./moves { Block, Generation, Move, Reading, Retry, Status }
 import ./retry { RetryPolicy }
+import ./urgent { Rank, UrgentTurns }
 
 pub data Relocation {
   reading: Reading,
@@ -15,6 +16,21 @@ pub data Relocation {
 }
 
 pub fn Relocation.is_urgent(self) -> Bool { @urgent_level is not none }
+
+fn Relocation.rank(self) -> Rank {
+  failures = @retry?.failures else 0
+  Rank { failures, negated_count: -@worst_count, due: @due, block: @reading.block }
+}
+
+// Whether this goes before `other` when both are due. It's the rule that `rank` has to agree with.
+pub spec fn Relocation.goes_before(self, other: Relocation) -> Bool {
+  failures = @retry?.failures else 0
+  other_failures = other.retry?.failures else 0
+  if @is_urgent() != other.is_urgent() { return @is_urgent() }
+  if @is_urgent() and failures != other_failures { return failures < other_failures }
+  if @is_urgent() and @worst_count != other.worst_count { return @worst_count > other.worst_count }
+  (@due, @reading.block) < (other.due, other.reading.block)
+}
 
 pub fn Relocation.as_move(self, take status: Status) -> Move {
   claim result.reading == @reading and result.retry == @retry and result.status == old status
@@ -61,7 +77,8 @@ pub unique type Ticket { pub readonly relocation: Relocation } must finish
 pub type Backlog {
   pub readonly policy: RetryPolicy,
   pub readonly waiting: Map<Block, Relocation> = Map(),
-  by_due: sorted.SortedMap<(MonotonicTime, Block), ()> = sorted.SortedMap.new(),
+  ordinary: sorted.SortedMap<(MonotonicTime, Block), ()> = sorted.SortedMap.new(),
+  pub readonly urgent: UrgentTurns = UrgentTurns(),
   pub readonly finished: List<Move> = [],
   pub readonly moved_in: Map<Block, Generation> = Map(),  // From each block's last completed move.
 }
@@ -86,10 +103,29 @@ pub type Backlog {
     if relocation.retry is some(retry) { @policy.first_delay <= retry.delay <= @policy.ceiling }
   }
 
-  // Each relocation has exactly one turn, at the time when it's due.
-  claim @by_due.is_valid()
-  claim every block, relocation in @waiting { @by_due.has((relocation.due, block)) }
-  claim every turn in @by_due.entries() { @waiting.get(turn.key.1)?.due == turn.key.0 }
+  // Each relocation has exactly one turn, among those of its own kind.
+  claim @ordinary.is_valid()
+  claim every block, relocation in @waiting {
+    if relocation.is_urgent() {
+      @urgent.has(relocation.rank())
+    } else {
+      @ordinary.has((relocation.due, block))
+    }
+  }
+
+  claim every turn in @ordinary.entries() {
+    @waiting.get(turn.key.1) is some(relocation)
+      and not relocation.is_urgent()
+      and relocation.due == turn.key.0
+  }
+
+  claim every rank: Rank {
+    if @urgent.has(rank) {
+      @waiting.get(rank.block) is some(relocation)
+        and relocation.is_urgent()
+        and relocation.rank() == rank
+    }
+  }
 
   claim every pub method { @policy == old @policy }
   claim every pub method except [complete] { identical(@moved_in, old @moved_in) }
@@ -105,7 +141,12 @@ pub fn Backlog.enqueue(edit self, take relocation: Relocation) {
   }
 
   block = relocation.reading.block
-  _ = @by_due.put((relocation.due, block), ())
+  if relocation.is_urgent() {
+    @urgent.add(relocation.rank())
+  } else {
+    _ = @ordinary.put((relocation.due, block), ())
+  }
+
   @waiting[block] = relocation
 }
 
@@ -137,29 +178,50 @@ pub spec fn Backlog.only_changed(self, block: Block, earlier: Backlog) -> Bool {
   }
 }
 
-// Whether `block` is waiting, and no other fell due sooner, or at once with a lower number.
-pub spec fn Backlog.is_next(self, block: Block) -> Bool {
-  @waiting.get(block) is some(next)
-    and every other, relocation in @waiting { (next.due, block) <= (relocation.due, other) }
+// Whether `block` is due by `now`, and goes before every other that is.
+pub spec fn Backlog.is_next(self, block: Block, now: MonotonicTime) -> Bool {
+  @waiting.get(block) is some(next) and next.due <= now and every other, relocation in @waiting {
+    other == block or relocation.due > now or next.goes_before(relocation)
+  }
 }
 
-// Returns the due time and the block of the relocation that runs next.
-pub fn Backlog.next_turn(self) -> (MonotonicTime, Block)? {
-  claim (result is none) == @waiting.is_empty()
-  claim if result is some((due, block)) {
-    @waiting.get(block)?.due == due and every _, other in @waiting { due <= other.due }
+// Sets the time by which a relocation has to be due to get a turn.
+pub fn Backlog.begin_run(edit self, now: MonotonicTime) {
+  claim @urgent.now == now
+
+  @urgent.set_time(now)
+}
+
+// Returns the block whose relocation runs next, of those that were due when the run began.
+pub fn Backlog.next_turn(self) -> Block? {
+  claim if result is some(block) {
+    @is_next(block, @urgent.now)
+  } else {
+    every _, relocation in @waiting { relocation.due > @urgent.now }
   }
 
-  claim if result is some((_, block)) { @is_next(block) }
+  if @urgent.first_ready() is some(rank) { return rank.block }
+  (due, block) = try @ordinary.first()?.key
+  if due <= @urgent.now { block } else { none }
+}
 
-  @by_due.first()?.key
+// Returns the earliest time at which a relocation of either kind is due.
+pub fn Backlog.next_due(self) -> MonotonicTime? {
+  urgent_due = @urgent.soonest()?.due
+  (ordinary_due, _) = @ordinary.first()?.key else return urgent_due
+  min(urgent_due else ordinary_due, ordinary_due)
 }
 
 pub fn Backlog.dequeue(edit self, block: Block) -> Ticket {
   proved require @waiting.has(block)
 
   relocation = @waiting.swap_remove(block) else panic("only a waiting block is dequeued")
-  _ = @by_due.remove((relocation.due, block))
+  if relocation.is_urgent() {
+    @urgent.remove(relocation.rank())
+  } else {
+    _ = @ordinary.remove((relocation.due, block))
+  }
+
   Ticket { relocation }
 }
 
@@ -231,7 +293,8 @@ pub fn Backlog.take_finished(edit self) -> List<Move> {
   replace(edit @finished, [])
 }
 
-// Lists the pending moves in the order in which they'll run.
+// Lists the pending moves in the order in which they'd run if all were due.
 pub fn Backlog.pending(self) -> List<Move> {
-  @by_due.keys().map(((due, block)) => @waiting[block].as_move(:pending(due)))
+  turns = @urgent.ranks().map(rank => (rank.due, rank.block)) + @ordinary.keys()
+  turns.map(((due, block)) => @waiting[block].as_move(:pending(due)))
 }

@@ -148,8 +148,8 @@ pub fn Queue.report(edit self, reading: Reading, take relocate: Handler) -> Verd
   :queued
 }
 
-// Runs the moves that are due, oldest first. Before each, it lets other tasks run, and then stops
-// if the drive is busy, or the caller's task is canceled or past its deadline.
+// Runs the moves that are due, urgent ones first. Before each, it lets other tasks run, and then
+// stops if the drive is busy, or the caller's task is canceled or past its deadline.
 pub fn Queue.run_while_idle(edit self) uses Clock, Drive, tasks {
   // A move only starts in its own generation, on an idle drive, and once it's due.
   claim before run_handler(relocation) {
@@ -203,7 +203,12 @@ pub fn Queue.run_while_idle(edit self) uses Clock, Drive, tasks {
   claim before Queue.attempt(queue, _) { only_attempts_changed(queue.backlog, old @backlog) }
 
   // No move jumps the queue.
-  claim before Queue.attempt(queue, block) { queue.backlog.is_next(block) }
+  claim before Queue.attempt(queue, block) {
+    last Backlog.begin_run(_, began) returned _ and queue.backlog.is_next(block, began)
+  }
+
+  claim Backlog.begin_run.calls.size == 1
+  claim before Backlog.begin_run(_, began) { last Clock.monotonic() returned now and now == began }
 
   // Unless it's canceled or the drive is busy, it leaves no move that was due.
   claim (tasks.Tasks.canceled returned true)
@@ -216,7 +221,9 @@ pub fn Queue.run_while_idle(edit self) uses Clock, Drive, tasks {
 
   // A retry falls due after this time, so a failing move can't keep the call from returning.
   started = Clock.monotonic()
-  while @backlog.next_turn() is some((due, block)) and due <= started {
+  @backlog.begin_run(started)
+  while @backlog.next_turn() is some(block) {
+    invariant @backlog.urgent.now == started
     invariant @backlog.has_lost_none_of(old @backlog)
     invariant @backlog.remembers_moves_of(old @backlog)
     invariant only_attempts_changed(@backlog, old @backlog)
@@ -327,10 +334,10 @@ pub fn Queue.next_due(self) -> MonotonicTime? {
       and any _, relocation in @backlog.waiting { due == relocation.due }
   }
 
-  @backlog.next_turn()?.0
+  @backlog.next_due()
 }
 
-// Lists the moves that have yet to finish, in the order in which they'll run.
+// Lists the moves that have yet to finish: the urgent ones, due or not, and then the ordinary ones.
 pub fn Queue.pending(self) -> List<Move> {
   // Every pending move is listed, and no block is listed twice.
   claim every _, relocation in @backlog.waiting {
@@ -348,9 +355,9 @@ pub fn Queue.pending(self) -> List<Move> {
   }
 
   claim every i in 1..result.size {
-    result[i - 1].status is :pending(sooner)
-      and result[i].status is :pending(due)
-      and (sooner, result[i - 1].reading.block) < (due, result[i].reading.block)
+    @backlog.waiting.get(result[i - 1].reading.block) is some(sooner)
+      and @backlog.waiting.get(result[i].reading.block) is some(following)
+      and sooner.goes_before(following)
   }
 
   @backlog.pending()

@@ -13,7 +13,7 @@ test "a reading is only critical above both its level and its threshold" {
     expect report(edit queue, read_with_level(2, 60)) == :queued
     expect report(edit queue, read_with_level(3, 61)) == :queued
     expect report(edit queue, read_block(4, 500)) == :queued
-    expect Set.of(blocks(queue.pending().filter(move => move.is_urgent()))) == Set.of([1, 3])
+    expect blocks(queue.pending().filter(move => move.is_urgent())) == [3, 1]
   })
 }
 

@@ -83,7 +83,12 @@ fn Model.report(edit self, reading: Reading) -> Verdict {
 }
 
 fn Model.in_order(self) -> List<Waiting> {
-  @waiting.sorted_by(move => (move.due, move.reading.block))
+  oldest_first = @waiting.sorted_by(move => (move.due, move.reading.block))
+  urgent = oldest_first.filter(move => move.urgent_level is not none)
+
+  // The sort is stable, so ties stay oldest first.
+  urgent.sorted_by(move => (move.failures, -move.worst))
+    + oldest_first.filter(move => move.urgent_level is none)
 }
 
 // Every handler fails with `failure`, or succeeds if that's none.
@@ -152,7 +157,7 @@ test "the queue agrees with a plain model" (steps: List<Step>) {
 
       pending = model.pending()
       expect queue.pending() == pending
-      expect queue.next_due() == model.in_order().first()?.due
+      expect queue.next_due() == model.waiting.map(move => move.due).min()
       expect queue.retried() == (pending + model.finished).filter(move => move.retry is not none)
       expect queue.completed() == model.finished.filter(move => move.status == :completed)
       expect queue.dropped() == model.finished.filter(move => move.status != :completed)
