@@ -1,4 +1,5 @@
 // Moves data off flash blocks whose corrected-bit counts have climbed, while the drive is idle.
+// Urgent moves go first, and may also be let through on a busy drive, with a gap between them.
 
 pub module
 
@@ -6,6 +7,7 @@ must only panic explicitly
 
 import tasks
 import ./backlog { Backlog, Relocation }
+import ./gap
 import ./handlers { SealedHandler }
 import ./moves
 import ./retry
@@ -20,6 +22,8 @@ pub type MoveFailed = handlers.MoveFailed
 pub type Handler = handlers.Handler
 pub type RetryPolicy = retry.RetryPolicy
 pub type InvalidPolicy = retry.InvalidPolicy
+pub type BusyGap = gap.BusyGap
+pub type InvalidGap = gap.InvalidGap
 
 // What the queue needs to know about the drive. The controller provides it.
 pub port Drive {
@@ -48,19 +52,27 @@ claim never uses Backlog.dequeue except [Queue.report, Queue.attempt]
 claim never uses Backlog.take_finished except [Queue.take_finished]
 
 // It's unique because a copy would run each relocation a second time.
-pub unique type Queue { backlog: Backlog }
-  claim every pub method { @backlog.policy == (old @backlog).policy }
-
-  // Only a run changes the record of what has been moved.
-  claim every pub method except [run_while_idle] {
-    identical(@backlog.moved_in, (old @backlog).moved_in)
+pub unique type Queue {
+  backlog: Backlog,
+  busy_gap: BusyGap?,
+  gap_began: MonotonicTime? = none,  // The end of the last attempt that began on a busy drive.
+}
+  claim every pub method {
+    @backlog.policy == (old @backlog).policy and @busy_gap == old @busy_gap
   }
 
-pub fn Queue.new(policy: RetryPolicy) -> Queue {
+  // Only a run changes the record of what has been moved, or the start of the gap.
+  claim every pub method except [run_while_idle] {
+    identical(@backlog.moved_in, (old @backlog).moved_in) and @gap_began == old @gap_began
+  }
+
+// Without a busy gap, nothing starts on a busy drive.
+pub fn Queue.new(policy: RetryPolicy, busy_gap: BusyGap? = none) -> Queue {
   claim result.backlog.policy == policy and result.backlog.waiting.is_empty()
   claim result.backlog.finished.is_empty() and result.backlog.moved_in.is_empty()
+  claim result.busy_gap == busy_gap and result.gap_began is none
 
-  Queue { backlog: Backlog(policy) }
+  Queue { backlog: Backlog(policy), busy_gap }
 }
 
 // Takes the result of a patrol read. If the block needs moving, `relocate` is kept until idle time.
@@ -149,24 +161,45 @@ pub fn Queue.report(edit self, reading: Reading, take relocate: Handler) -> Verd
 }
 
 // Runs the moves that are due, urgent ones first. Before each, it lets other tasks run, and then
-// stops if the drive is busy, or the caller's task is canceled or past its deadline.
+// stops if the caller's task is canceled or past its deadline. It also stops if the drive is busy,
+// unless the move is urgent and the busy gap has passed. It never waits for the gap.
 pub fn Queue.run_while_idle(edit self) uses Clock, Drive, tasks {
-  // A move only starts in its own generation, on an idle drive, and once it's due.
+  // A move only starts in its own generation, and once it's due.
   claim before run_handler(relocation) {
     last Drive.erase_generation(block) returned found
       and block == relocation.reading.block
       and found == relocation.reading.generation
   }
 
-  claim before run_handler(_) { last Drive.is_idle() returned true }
   claim before run_handler(relocation) {
     any Clock.monotonic() returned now { relocation.due <= now }
   }
 
+  // Only an urgent move starts on a busy drive, and only once the gap has passed.
+  claim before run_handler(relocation) {
+    last Drive.is_idle() returned true or (relocation.is_urgent() and old @busy_gap is not none)
+  }
+
+  claim before Queue.attempt(queue, _, is_busy) {
+    last Drive.is_idle() returned is_idle and is_busy != is_idle
+  }
+
+  claim before Queue.attempt(queue, _, is_busy) {
+    if is_busy {
+      last Clock.monotonic() returned now and queue.is_past_gap(now)
+    }
+  }
+
+  // The gap is the one that the last attempt left, whether that was in this run or an earlier one.
+  claim @has_latest_gap(old self)
+  claim before Queue.attempt(queue, _, _) { queue.has_latest_gap(old self) }
+
   // Those answers are fresh. The drive is asked again after each move and after each wait, so no
   // other task on this core gets in between the answers and the start.
   claim before run_handler(_) {
-    after Queue.attempt(_, _) returned _ { Drive.is_idle called and Drive.erase_generation called }
+    after Queue.attempt(_, _, _) returned _ {
+      Drive.is_idle called and Drive.erase_generation called
+    }
   }
 
   claim before run_handler(_) {
@@ -176,8 +209,8 @@ pub fn Queue.run_while_idle(edit self) uses Clock, Drive, tasks {
   claim never uses tasks except [SealedHandler.run, let_others_run, tasks.is_canceled, Drive]
 
   // It never keeps the core for two moves in a row, so the host and a cancel can always get in.
-  claim before Queue.attempt(_, _) {
-    after Queue.attempt(_, _) returned _ { tasks.Tasks.sleep called }
+  claim before Queue.attempt(_, _, _) {
+    after Queue.attempt(_, _, _) returned _ { tasks.Tasks.sleep called }
   }
 
   // No move starts in a task that was canceled during the wait, or before it.
@@ -200,21 +233,26 @@ pub fn Queue.run_while_idle(edit self) uses Clock, Drive, tasks {
 
   // Only its own attempt changes a move, so nothing else can reset a delay or swap a handler.
   claim only_attempts_changed(@backlog, old @backlog)
-  claim before Queue.attempt(queue, _) { only_attempts_changed(queue.backlog, old @backlog) }
+  claim before Queue.attempt(queue, _, _) { only_attempts_changed(queue.backlog, old @backlog) }
 
   // No move jumps the queue.
-  claim before Queue.attempt(queue, block) {
+  claim before Queue.attempt(queue, block, _) {
     last Backlog.begin_run(_, began) returned _ and queue.backlog.is_next(block, began)
   }
 
   claim Backlog.begin_run.calls.size == 1
   claim before Backlog.begin_run(_, began) { last Clock.monotonic() returned now and now == began }
 
-  // Unless it's canceled or the drive is busy, it leaves no move that was due.
+  // Unless it's canceled, it only leaves a move that was due if the drive is busy. Even then, it
+  // only leaves an urgent one if there's no gap, or the gap hasn't passed.
   claim (tasks.Tasks.canceled returned true)
-    or (Drive.is_idle returned false)
-    or any Clock.monotonic() returned now {
-      every _, relocation in @backlog.waiting { relocation.due > now }
+    or any Clock.monotonic() returned began {
+      every _, relocation in @backlog.waiting {
+        relocation.due > began
+          or (last Drive.is_idle() returned false
+            and last Clock.monotonic() returned now
+            and not (relocation.is_urgent() and @is_past_gap(now)))
+      }
     }
 
   claim @backlog.has_lost_none_of(old @backlog)
@@ -224,6 +262,7 @@ pub fn Queue.run_while_idle(edit self) uses Clock, Drive, tasks {
   @backlog.begin_run(started)
   while @backlog.next_turn() is some(block) {
     invariant @backlog.urgent.now == started
+    invariant @has_latest_gap(old self)
     invariant @backlog.has_lost_none_of(old @backlog)
     invariant @backlog.remembers_moves_of(old @backlog)
     invariant only_attempts_changed(@backlog, old @backlog)
@@ -238,16 +277,30 @@ pub fn Queue.run_while_idle(edit self) uses Clock, Drive, tasks {
     }
 
     let_others_run()
-    if must_stop() { return }
-    @attempt(block)
+    if tasks.is_canceled() { return }
+    is_busy = not Drive.is_idle()
+    if is_busy and not @may_start_while_busy(block, Clock.monotonic()) { return }
+    @attempt(block, is_busy)
   }
+}
+
+// Whether the queue has a gap, and all of it has passed since the last attempt on a busy drive.
+spec fn Queue.is_past_gap(self, now: MonotonicTime) -> Bool {
+  @busy_gap is some(busy_gap) and if @gap_began is some(began) { now - began >= busy_gap.length }
+}
+
+// Whether the gap is as the last attempt left it, or as it was in `earlier` if there was none.
+spec fn Queue.has_latest_gap(self, earlier: Queue) -> Bool {
+  @busy_gap == earlier.busy_gap
+    and ((Queue.attempt never called and @gap_began == earlier.gap_began)
+      or (last Queue.attempt(queue, _, _) returned _ and @gap_began == queue.gap_began))
 }
 
 // Whether each waiting relocation is as it was in `earlier`, or as an attempt at it left it.
 spec fn only_attempts_changed(backlog: Backlog, earlier: Backlog) -> Bool {
   every block, relocation in backlog.waiting {
     identical(some(relocation), earlier.waiting.get(block))
-      or any Queue.attempt(queue, tried) returned _ {
+      or any Queue.attempt(queue, tried, _) returned _ {
         tried == block and identical(some(relocation), queue.backlog.waiting.get(block))
       }
   }
@@ -257,9 +310,13 @@ spec fn only_attempts_changed(backlog: Backlog, earlier: Backlog) -> Bool {
 // make the drive busy, and no cancel could arrive, until the queue was empty.
 fn let_others_run() { _ = tasks.sleep(0s) }
 
-fn must_stop() -> Bool { tasks.is_canceled() or not Drive.is_idle() }
+fn Queue.may_start_while_busy(self, block: Block, now: MonotonicTime) -> Bool {
+  busy_gap = @busy_gap else return false
+  if @gap_began is some(began) and now - began < busy_gap.length { return false }
+  @backlog.waiting.get(block) is some(relocation) and relocation.is_urgent()
+}
 
-fn Queue.attempt(edit self, block: Block) {
+fn Queue.attempt(edit self, block: Block, is_busy: Bool) {
   spec earlier = old @backlog
   spec tried = earlier.waiting[block]
 
@@ -295,6 +352,17 @@ fn Queue.attempt(edit self, block: Block) {
       and next.is_retry_of(tried, failure.reason, now, @backlog.policy)
   }
 
+  // The gap counts from the end of a handler that began on a busy drive, and nothing else moves it.
+  claim if is_busy {
+    after run_handler(_) returned _ { @is_gap_new() }
+  }
+
+  claim if is_busy {
+    after run_handler(_) failed _ { @is_gap_new() }
+  }
+
+  claim (is_busy and run_handler called) or @gap_began == old @gap_began
+
   claim @backlog.only_changed(block, old @backlog)
   claim @backlog.has_lost_none_of(old @backlog)
 
@@ -304,12 +372,17 @@ fn Queue.attempt(edit self, block: Block) {
   found = Drive.erase_generation(block)
   if found != ticket.relocation.reading.generation { return @backlog.drop(ticket, found) }
   run_handler(ticket.relocation) catch failure {
-    // The delay counts from now, so that a slow failure doesn't use it up.
-    return @backlog.requeue(ticket, failure.reason, Clock.monotonic())
+    // The delay and the gap count from now, so that a slow failure doesn't use them up.
+    ended = Clock.monotonic()
+    if is_busy { @gap_began = ended }
+    return @backlog.requeue(ticket, failure.reason, ended)
   }
 
+  if is_busy { @gap_began = Clock.monotonic() }
   @backlog.complete(ticket)
 }
+
+spec fn Queue.is_gap_new(self) -> Bool { last Clock.monotonic() returned now and @gap_began == now }
 
 fn run_handler(relocation: Relocation) {
   claim before SealedHandler.run(handler) { identical(handler, relocation.handler) }
@@ -335,6 +408,29 @@ pub fn Queue.next_due(self) -> MonotonicTime? {
   }
 
   @backlog.next_due()
+}
+
+// Returns when the next move may start if the drive is busy, which may be in the past. It's none if
+// the queue has no busy gap, or no urgent move.
+pub fn Queue.next_busy_start(self) -> MonotonicTime? {
+  claim (result is none)
+    == (@busy_gap is none or every _, relocation in @backlog.waiting { not relocation.is_urgent() })
+
+  // It's the first time by which the gap has ended and an urgent move is due.
+  claim every time: MonotonicTime {
+    if result is some(start) and @busy_gap is some(busy_gap) {
+      (start <= time)
+        == ((if @gap_began is some(began) { began + busy_gap.length <= time })
+          and any _, relocation in @backlog.waiting {
+            relocation.is_urgent() and relocation.due <= time
+          })
+    }
+  }
+
+  busy_gap = try @busy_gap
+  due = try @backlog.urgent.soonest()?.due
+  began = @gap_began else return due
+  max(due, began + busy_gap.length)
 }
 
 // Lists the moves that have yet to finish: the urgent ones, due or not, and then the ordinary ones.

@@ -1,9 +1,9 @@
 // Compares the queue with a plain model, written from SPEC.md and NOTES.md, over generated steps.
 
-import retirement { Drive, Move, Reading, Retry, Status, Verdict }
+import retirement { BusyGap, Drive, Move, Queue, Reading, Retry, RetryPolicy, Status, Verdict }
 import runs
 import tasks
-import ./fake_drive { FakeDrive, Flash, new_queue, read_block, report, threshold }
+import ./fake_drive { FakeDrive, Flash, read_block, report, threshold }
 
 with Drive, Flash = FakeDrive {}
 
@@ -13,6 +13,8 @@ type NearThreshold = Int where threshold - 1 <= it <= threshold + 3
 type FewGenerations = Int where -2 <= it <= 2
 type Seconds = Int where 1 <= it <= 6
 
+type Load = idle | busy
+
 type Step =
   | patrol(FewBlocks, NearThreshold)
   | patrol_with_level(FewBlocks, NearThreshold, NearThreshold)
@@ -20,12 +22,11 @@ type Step =
   | patrol_in(FewBlocks, FewGenerations)
   | erase(FewBlocks)
   | wait(Seconds)
-  | run_well
-  | run_failing(Text)
-  | run_busy
+  | run_well(Load)
+  | run_failing(Load, Text)
   | take_finished
 
-// The delays of new_queue's policy. The last one repeats.
+// The delays of the test's policy. The last one repeats.
 const delays = [1s, 2s, 4s, 5s]
 
 data Waiting {
@@ -37,7 +38,13 @@ data Waiting {
   reason: Text = "",
 }
 
-type Model { waiting: List<Waiting> = [], finished: List<Move> = [], moved: List<Reading> = [] }
+type Model {
+  gap: Duration?,
+  busy_ends: List<MonotonicTime> = [],
+  waiting: List<Waiting> = [],
+  finished: List<Move> = [],
+  moved: List<Reading> = [],
+}
 
 fn Waiting.retry(self) -> Retry? {
   if @failures == 0 { return none }
@@ -92,14 +99,19 @@ fn Model.in_order(self) -> List<Waiting> {
 }
 
 // Every handler fails with `failure`, or succeeds if that's none.
-fn Model.run(edit self, failure: Str?) {
+fn Model.run(edit self, load: Load, failure: Str?) {
   now = Clock.monotonic()
   in_order = @in_order()
   @waiting = []
   for move in in_order {
     reading = move.reading
     generation = Drive.erase_generation(reading.block)
-    if move.due > now {
+    is_past_gap = @gap is some(gap) and @busy_ends.all(end => now - end >= gap)
+    may_start =
+      move.due <= now and (load == :idle or (move.urgent_level is not none and is_past_gap))
+    if may_start and load == :busy and generation == reading.generation { @busy_ends.push(now) }
+
+    if not may_start {
       @waiting.push(move)
     } else if generation != reading.generation {
       @finished.push(move.shown_as(:dropped(generation)))
@@ -113,11 +125,19 @@ fn Model.run(edit self, failure: Str?) {
   }
 }
 
+fn Model.next_busy_start(self) -> MonotonicTime? {
+  gap = try @gap
+  due = try @waiting.filter(move => move.urgent_level is not none).map(move => move.due).min()
+  (@busy_ends.map(end => end + gap) + [due]).max()
+}
+
 fn Model.pending(self) -> List<Move> { @in_order().map(move => move.shown_as(:pending(move.due))) }
 
-test "the queue agrees with a plain model" (steps: List<Step>) {
+test "the queue agrees with a plain model" (steps: List<Step>, gap_seconds: Seconds?) {
   runs.keeping(() => {
-    var queue = new_queue(), model = Model {}
+    gap = gap_seconds.map(seconds => seconds * 1s)
+    var queue = Queue(RetryPolicy(1s, 5s), gap.map(length => BusyGap(length)))
+    var model = Model { gap }
     for step in steps {
       match step {
         :patrol(block, bits) => {
@@ -139,18 +159,18 @@ test "the queue agrees with a plain model" (steps: List<Step>) {
         }
         :erase(block) => Flash.erase(block)
         :wait(seconds) => _ = tasks.sleep(seconds * 1s)
-        :run_well | :run_busy => {
-          Flash.set_idle(step == :run_well)
+        :run_well(load) => {
+          Flash.set_idle(load == :idle)
           Flash.set_failing(false)
           queue.run_while_idle()
-          if step == :run_well { model.run(none) }
+          model.run(load, none)
         }
-        :run_failing(reason) => {
-          Flash.set_idle(true)
+        :run_failing(load, reason) => {
+          Flash.set_idle(load == :idle)
           Flash.set_failing(true)
           Flash.set_reason(reason)
           queue.run_while_idle()
-          model.run(reason)
+          model.run(load, reason)
         }
         :take_finished => expect queue.take_finished() == replace(edit model.finished, [])
       }
@@ -158,6 +178,7 @@ test "the queue agrees with a plain model" (steps: List<Step>) {
       pending = model.pending()
       expect queue.pending() == pending
       expect queue.next_due() == model.waiting.map(move => move.due).min()
+      expect queue.next_busy_start() == model.next_busy_start()
       expect queue.retried() == (pending + model.finished).filter(move => move.retry is not none)
       expect queue.completed() == model.finished.filter(move => move.status == :completed)
       expect queue.dropped() == model.finished.filter(move => move.status != :completed)

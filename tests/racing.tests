@@ -1,12 +1,12 @@
 // The housekeeping loop shares the drive with a host that erases blocks at any moment.
 
-import retirement { Block, Drive, Queue, Reading }
+import retirement { Block, BusyGap, Drive, Queue, Reading, RetryPolicy }
 import runs
 import sim
 import tasks
-import ./fake_drive { FakeDrive, Flash, blocks, new_queue, read_block, report }
+import ./fake_drive { FakeDrive, Flash, blocks, new_queue, read_block, read_with_level, report }
 
-with Drive, Flash = FakeDrive {}
+with Drive, Flash = FakeDrive {}, Attempts = AttemptLog {}
 
 const block_count = 3
 
@@ -60,6 +60,72 @@ fn write_from_host() {
 
 test "no move starts on erased data or a busy drive, or is lost, while the host writes" {
   simulate(() => { _ = tasks.all(() => keep_house(), () => write_from_host()) })
+}
+
+const gap = 1500ms
+
+data BusyAttempt { block: Block, began: MonotonicTime, ended: MonotonicTime }
+
+port Attempts {
+  note(attempt: BusyAttempt)
+}
+
+shared type AttemptLog { while_busy: List<BusyAttempt> = [] }
+
+AttemptLog is Attempts {
+  fn note(edit self, attempt: BusyAttempt) { @while_busy.push(attempt) }
+}
+
+fn relocate_and_note(reading: Reading) {
+  if Drive.erase_generation(reading.block) != reading.generation { panic("started on new data") }
+  was_idle = Drive.is_idle()
+  began = Clock.monotonic()
+  _ = tasks.sleep(1s)
+  if not was_idle {
+    Attempts.note(BusyAttempt { block: reading.block, began, ended: Clock.monotonic() })
+  }
+
+  Flash.set_failing(sim.should_fail("copy"))
+  Flash.copy_out(reading.block)
+}
+
+// Every block but 0 is critical.
+fn keep_house_with_gap() {
+  runs.keeping(() => {
+    var queue = Queue(RetryPolicy(1s, 5s), BusyGap(gap))
+    for _ in 0..6 {
+      for block in 0..=block_count {
+        reading = read_with_level(block, 60 + block)
+        _ = queue.report(reading, () => relocate_and_note(reading))
+      }
+
+      queue.run_while_idle()
+      _ = tasks.sleep(1s)
+    }
+
+    expect Flash.copied == blocks(queue.completed())
+  })
+}
+
+fn write_heavily_from_host() {
+  for block in 0..block_count {
+    _ = tasks.sleep((2 + Sim.below(3)) * 1s)
+    Flash.erase(block)
+    Flash.set_idle(true)
+    _ = tasks.sleep(Sim.below(2) * 1s)
+    Flash.set_idle(false)
+  }
+}
+
+test "only urgent moves start while the host keeps the drive busy, and they keep to the gap" {
+  Flash.set_idle(false)
+  simulate(() => {
+    _ = tasks.all(() => keep_house_with_gap(), () => write_heavily_from_host())
+  })
+
+  attempts = Attempts.while_busy
+  expect attempts.size > 0 and attempts.all(attempt => attempt.block != 0)
+  for i in 1..attempts.size { expect attempts[i].began - attempts[i - 1].ended >= gap }
 }
 
 // Runs five moves whose handlers never wait, and returns the blocks that are still pending.
