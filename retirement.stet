@@ -180,7 +180,7 @@ pub fn Queue.run_while_idle(edit self) uses Clock, Drive, tasks {
     last Drive.is_idle() returned true or (relocation.is_urgent() and old @busy_gap is not none)
   }
 
-  claim before Queue.attempt(queue, _, is_busy) {
+  claim before Queue.attempt(_, _, is_busy) {
     last Drive.is_idle() returned is_idle and is_busy != is_idle
   }
 
@@ -466,8 +466,10 @@ pub fn Queue.retried(self) -> List<Move> {
       == (move.retry is not none and (@pending().has(move) or @backlog.finished.has(move)))
   }
 
-  (@pending() + @backlog.finished).filter(move => move.retry is not none)
+  @pending().filter(has_failed) + @backlog.finished.filter(has_failed)
 }
+
+fn has_failed(move: Move) -> Bool { move.retry is not none }
 
 // Lists the moves whose data was copied, in the order in which they finished.
 pub fn Queue.completed(self) -> List<Move> {
