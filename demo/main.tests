@@ -2,10 +2,11 @@ import retirement { Drive }
 import runs
 import system { FakeLog, FakeStdout }
 
-test "the demo completes, retries and drops a move" {
+test "the demo completes, retries and drops a move, and moves urgent ones on a busy drive" {
   var stdout = FakeStdout.new()
   code = with Console = edit stdout, Log = FakeLog.new() { main() }
   cause = "61 corrected bits, over the threshold of 40"
+  urgency = "urgent (critical level 64)"
   expect code == 0
   expect stdout.out.utf8_lossy().lines() == [
     "Pending after the patrol",
@@ -20,6 +21,17 @@ test "the demo completes, retries and drops a move" {
     "  block 2 completed: {cause}; failed 2 times (last: program error)",
     "Dropped",
     "  block 3 dropped: erased since it was queued (generation 1 to 2)",
+    "Block 1 has become urgent",
+    "Pending on a busy drive",
+    "  block 1 pending: 45 corrected bits, over the threshold of 40, risen to 71; {urgency}",
+    "  block 2 pending: 65 corrected bits, over the threshold of 40; {urgency}",
+    "  block 0 pending: 41 corrected bits, over the threshold of 40",
+    "Moved on a busy drive",
+    "  block 1 completed: 45 corrected bits, over the threshold of 40, risen to 71; {urgency}",
+    "Moved on a busy drive",
+    "  block 2 completed: 65 corrected bits, over the threshold of 40; {urgency}",
+    "Left for idle time",
+    "  block 0 pending: 41 corrected bits, over the threshold of 40",
   ]
 }
 
@@ -41,4 +53,14 @@ test "the demo's loop rests between runs, whenever the drive is busy" (answers: 
   runs.keeping(() => keep_house(4))
   busy_count = Drive.is_idle.calls.count(call => call.result == false)
   expect Flash.copy_to_spare.calls.size == 3 and Clock.monotonic() - started >= busy_count * 1ms
+}
+
+test "the demo's busy loop sleeps through each gap, and doesn't poll"
+    with Drive, Flash = worn_drive() {
+  Drive.is_busy = true
+  Flash.wear(2, 65)
+  started = Clock.monotonic()
+  runs.keeping(() => keep_busy_house(4))
+  expect Flash.copy_to_spare.calls.map(call => call.args.block) == [1, 2]
+  expect Drive.is_idle.calls.size == 4 and Clock.monotonic() - started == 100ms
 }
