@@ -188,6 +188,7 @@ pub spec fn Backlog.is_next(self, block: Block, now: MonotonicTime) -> Bool {
 // Sets the time by which a relocation has to be due to get a turn.
 pub fn Backlog.begin_run(edit self, now: MonotonicTime) {
   claim @urgent.now == now
+  claim identical(@waiting, old @waiting) and identical(@finished, old @finished)
 
   @urgent.set_time(now)
 }
@@ -295,6 +296,34 @@ pub fn Backlog.take_finished(edit self) -> List<Move> {
 
 // Lists the pending moves in the order in which they'd run if all were due.
 pub fn Backlog.pending(self) -> List<Move> {
-  turns = @urgent.ranks().map(rank => (rank.due, rank.block)) + @ordinary.keys()
-  turns.map(((due, block)) => @waiting[block].as_move(:pending(due)))
+  @turns().map(((due, block)) => @waiting[block].as_move(:pending(due)))
+}
+
+fn Backlog.turns(self) -> List<(MonotonicTime, Block)> {
+  claim every turn in result { @waiting.get(turn.1)?.due == turn.0 }
+  claim every block, relocation in @waiting { result.has((relocation.due, block)) }
+  claim every i in 0..result.size {
+    every j in 0..i { @is_ahead(result[j].1, result[i].1) }
+  }
+
+  urgent_turns = @urgent.ranks().map(rank => (rank.due, rank.block))
+  ordinary_turns = @ordinary.keys()
+  prove every turn in urgent_turns { @waiting.get(turn.1)?.is_urgent() == true }
+  prove every turn in ordinary_turns { @waiting.get(turn.1)?.is_urgent() == false }
+  prove every i in 0..urgent_turns.size {
+    every j in 0..i { @is_ahead(urgent_turns[j].1, urgent_turns[i].1) }
+  }
+
+  prove every i in 0..ordinary_turns.size {
+    every j in 0..i { @is_ahead(ordinary_turns[j].1, ordinary_turns[i].1) }
+  }
+
+  urgent_turns + ordinary_turns
+}
+
+// Whether both blocks are waiting, and the relocation of `block` goes before that of `other`.
+pub spec fn Backlog.is_ahead(self, block: Block, other: Block) -> Bool {
+  @waiting.get(block) is some(sooner)
+    and @waiting.get(other) is some(following)
+    and sooner.goes_before(following)
 }

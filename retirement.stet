@@ -363,6 +363,15 @@ fn Queue.attempt(edit self, block: Block, is_busy: Bool) {
 
   claim (is_busy and run_handler called) or @gap_began == old @gap_began
 
+  claim if @backlog.waiting.get(block) is some(next) {
+    next.reading == tried.reading and identical(@backlog.moved_in, earlier.moved_in)
+  }
+
+  claim every other: Block {
+    other == block or @backlog.moved_in.get(other) == earlier.moved_in.get(other)
+  }
+
+  claim @backlog.urgent.now == earlier.urgent.now and @busy_gap == old @busy_gap
   claim @backlog.only_changed(block, old @backlog)
   claim @backlog.has_lost_none_of(old @backlog)
 
@@ -451,9 +460,7 @@ pub fn Queue.pending(self) -> List<Move> {
   }
 
   claim every i in 1..result.size {
-    @backlog.waiting.get(result[i - 1].reading.block) is some(sooner)
-      and @backlog.waiting.get(result[i].reading.block) is some(following)
-      and sooner.goes_before(following)
+    @backlog.is_ahead(result[i - 1].reading.block, result[i].reading.block)
   }
 
   @backlog.pending()

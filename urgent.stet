@@ -50,6 +50,16 @@ pub fn UrgentTurns.set_time(edit self, now: MonotonicTime) {
   last_block = Int.max_value()
   after_earlier = @by_due.iter().greater_than((min(@now, now), last_block))
   for turn in after_earlier.at_most((max(@now, now), last_block)) {
+    invariant @ready.is_valid()
+    invariant every left in _rest.entries() {
+      @has(left.value) and min(@now, now) < left.value.due <= max(@now, now)
+    }
+
+    invariant every rank: Rank {
+      @ready.has(rank) == (@has(rank) and rank.due <= now)
+        or any left in _rest.entries() { left.value == rank }
+    }
+
     _ = if turn.value.due <= now { @ready.put(turn.value, ()) } else { @ready.remove(turn.value) }
   }
 
