@@ -35,6 +35,7 @@ pub spec fn Relocation.goes_before(self, other: Relocation) -> Bool {
 pub fn Relocation.as_move(self, take status: Status) -> Move {
   claim result.reading == @reading and result.retry == @retry and result.status == old status
   claim result.urgent_level == @urgent_level and result.risen_to != @reading.corrected_bits
+  claim result.is_urgent() == @is_urgent()
   claim result.worst_count() == max(@worst_count, @reading.corrected_bits)
 
   risen_to = if @worst_count > @reading.corrected_bits { some(@worst_count) } else { none }

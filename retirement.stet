@@ -240,6 +240,14 @@ pub fn Queue.run_while_idle(edit self) uses Clock, Drive, tasks {
     last Backlog.begin_run(_, began) returned _ and queue.backlog.is_next(block, began)
   }
 
+  // Whatever the order is, an urgent move that's due never waits behind an ordinary one.
+  claim before Queue.attempt(queue, block, _) {
+    last Backlog.begin_run(_, began) returned _ and every _, other in queue.backlog.waiting {
+      if other.is_urgent() and other.due <= began { queue.backlog.waiting[block].is_urgent() }
+    }
+  }
+
+  // In those two claims, `began` is one reading of the clock.
   claim Backlog.begin_run.calls.size == 1
   claim before Backlog.begin_run(_, began) { last Clock.monotonic() returned now and now == began }
 
