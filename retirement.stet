@@ -333,6 +333,11 @@ fn Queue.attempt(edit self, block: Block, is_busy: Bool) {
   // It only starts the relocation that was stored for this block, and at most once.
   claim before run_handler(relocation) { identical(relocation, tried) }
   claim run_handler.calls.size <= 1
+  claim every run_handler(moved) returned _ {
+    moved.reading.block == block
+      and @backlog.moved_in.get(block) == moved.reading.generation
+      and not @backlog.waiting.has(block)
+  }
 
   // A move is only called completed if its handler succeeded, and is only dropped for an erase.
   claim before Backlog.complete(_, _) { run_handler returned _ }
