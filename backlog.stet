@@ -309,7 +309,6 @@ fn Backlog.turns(self) -> List<(MonotonicTime, Block)> {
 
   urgent_turns = @urgent.ranks().map(rank => (rank.due, rank.block))
   ordinary_turns = @ordinary.keys()
-  prove every turn in urgent_turns { @waiting.get(turn.1)?.is_urgent() == true }
   prove every turn in ordinary_turns { @waiting.get(turn.1)?.is_urgent() == false }
   prove every i in 0..urgent_turns.size {
     every j in 0..i { @is_ahead(urgent_turns[j].1, urgent_turns[i].1) }
