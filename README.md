@@ -1,5 +1,5 @@
 # retirement
-A package for a flash controller's housekeeping loop. It moves data off blocks whose corrected-bit counts have climbed, before the errors become uncorrectable. You report each patrol read, with a handler that relocates the block. The queue keeps one move for each worrying block, runs it when the drive is idle, retries it after a growing delay, and drops it if the block was erased in the meantime.
+A package for a flash controller's housekeeping loop. It moves data off blocks whose corrected-bit counts have climbed, before the errors become uncorrectable. You report each patrol read, with a handler that relocates the block. The queue keeps one move for each worrying block, runs it when the drive is idle, retries it after a growing delay, and drops it if the block was erased in the meantime. A critical block's move goes first, and can be let through on a busy drive.
 
 ## Using it
 Add it with `stet add DIR flash/retirement`, and put `may use Clock, tasks` below its entry in your package.stet. Don't mark it `trusted`, or copy it into your own source: the compiler then holds your handlers to its claims, and refuses one that sleeps, reads the clock or asks `Drive`.
@@ -43,32 +43,65 @@ demo/main.stet has a whole loop, with handlers that change a simulated drive. Bu
 
 | Call | What it does |
 |-|-|
-| `report(reading, handler)` | Queues a move, or says why not: `healthy`, `outdated`, `already_pending` or `already_moved`. |
-| `run_while_idle()` | Runs the moves that are due, until the drive is busy or your task is canceled. It lets other tasks run before each move. |
+| `report(reading, handler)` | Queues a move, or says why not: `healthy`, `outdated`, `already_pending`, `escalated` or `already_moved`. |
+| `run_while_idle()` | Runs the moves that are due, urgent ones first, until your task is canceled or the drive is busy. With a busy gap, it may start an urgent move even then. It lets other tasks run before each move. |
 | `next_due()` | Says when the next move may run. That stays in the past while the drive is busy, so rest between runs, as the demo does. |
-| `pending()`, `retried()`, `dropped()`, `completed()` | List the moves. Each has a `reason()`, and prints as one line. |
+| `next_busy_start()` | Says when an urgent move may next start on a busy drive. It's none without a busy gap or an urgent move. |
+| `pending()`, `retried()`, `dropped()`, `completed()` | List the moves. Each has `reason()`, `worst_count()` and `is_urgent()`, and prints as one line. |
 | `take_finished()` | Removes and returns the completed and dropped moves, which pile up until you call it. |
 
-Your side has to keep to these:
+### Urgent moves
+Give a reading a `critical_level`. If its count is above both that and its threshold, its move is urgent. If the data already had an ordinary move, that one becomes urgent and the answer is `escalated`. It keeps its handler, its failures and its due time.
+
+Urgent moves that are due go first: by fewest failures, then highest worst count, then earliest due, then lowest block number. Give the queue a `BusyGap`, and they also start on a busy drive, with at least that long from the end of one such attempt to the start of the next. A gap of zero or less fails with `InvalidGap`.
+
+This is the program above, with `is_idle` returning false, `BusyGap` and `tasks` imported, and this inside `runs.keeping`:
+```stet
+var queue = Queue(RetryPolicy(first_delay: 10ms, ceiling: 1s), busy_gap: BusyGap(100ms))
+for (block, corrected_bits) in [(5, 41), (6, 65), (7, 45), (7, 71)] {
+  reading = Reading { block, generation: 3, corrected_bits, threshold: 40, critical_level: 60 }
+  _ = queue.report(reading, () => relocate(block))
+}
+
+// A run never waits for the gap, so the loop does. Block 5 is left for idle time.
+while queue.next_busy_start() is some(start) {
+  if tasks.sleep(start - Clock.monotonic()) != :woke { return }
+  queue.run_while_idle()
+}
+
+for move in queue.completed() + queue.pending() { Console.print("{move}") }
+```
+```
+moved block 7
+moved block 6
+block 7 completed: 45 corrected bits, over the threshold of 40, risen to 71; urgent (critical level 60)
+block 6 completed: 65 corrected bits, over the threshold of 40; urgent (critical level 60)
+block 5 pending: 41 corrected bits, over the threshold of 40
+```
+
+### Your side
+Keep to these:
 - **Keep the queue inside `runs.keeping`,** since it holds your handlers. Provide `Drive`, and any port that a handler uses, around that call. A provider that handlers change has to be a `shared type`.
 - **A block's generation changes at every erase, and never repeats.** Read it before the block, so that a count is never paired with a later generation than its own.
-- **A handler has to guard its own block if it waits, or if the host runs on another core or in hardware.** The generation is checked just before the handler starts, and the host can erase or write the block after that. So lock the block and check its generation again, or check again as you remap it.
+- **A handler has to guard its own block if it waits, or if the host runs on another core or in hardware.** The generation is checked just before the handler starts, and the host can erase or write the block after that. With a busy gap, the host may already be at work when an urgent move starts. So lock the block and check its generation again, or check again as you remap it.
 - **Fail with `MoveFailed` to get a retry.** A handler's panic isn't caught, and the queue is lost with it. To get a retry instead, do the handler's work inside `tasks.isolated`.
 
-The queue is only in memory, so after a restart the next patrol fills it again, even with a block that was moved and hasn't been erased yet. Queuing or running a move takes logarithmic time. A million moves, a third of them retried, took about a second and 430 MB.
+The queue is only in memory, so after a restart the next patrol fills it again, even with a block that was moved and hasn't been erased yet. Queuing, escalating or running a move takes logarithmic time, however many are backing off. A run also spends that once on each urgent move that has fallen due since the last run, before it starts any. A million moves, a third of them retried, took about a second and 420 MB.
 
 ## What's proved
-- A handler only starts if the drive has just said that it's idle, and that the block is in the generation that was recorded at scheduling. Both are asked again for each move.
+- A handler only starts if the drive has just said that the block is in the generation that was recorded at scheduling. The drive must also have just said that it's idle, unless the move is urgent and the queue has a busy gap. Both are asked again for each move.
+- At least the gap passes from the end of one attempt that began on a busy drive to the start of the next, whether it succeeded or failed. A drop, an attempt on an idle drive and a reading all leave the gap as it was.
 - Other tasks get a turn between any two moves, even if no handler waits. No handler starts once the run's task is canceled.
-- A run only leaves a move that was due when it began if its task is canceled, or the drive has said that it's busy.
+- A run only leaves a move that was due when it began if its task is canceled, or the drive has said that it's busy. On a busy drive, it only leaves an urgent one if there's no gap, or the gap hadn't passed when it last read the clock.
 - A block never has two moves pending.
 - A block at or below its threshold is never queued, and nor is a reading whose generation isn't the drive's. Any other is, with its own handler, unless the same data is already pending or moved.
+- A new move is urgent exactly when its reading is critical. A later worrying reading of the same data raises its worst count, if it's higher, and makes it urgent if it's critical, and changes nothing else. The answer is `escalated` exactly when that made an ordinary move urgent. A move stays urgent, at the same level, until it finishes, and a rewritten block's new move inherits nothing.
 - A move's first delay is the configured one, and each later delay is double the last, up to the ceiling. A delay counts from the end of the failed attempt, and no other move or reading resets it, unless the block was erased.
-- No move starts before it's due. Moves run in the order in which they fell due, and then by block number.
+- No move starts before it's due. Of those that were due when a run began, urgent ones run first, in the order given above, and then ordinary ones in the order in which they fell due, and then by block number.
 - No move is lost. Each stays pending until it's listed as completed or dropped, and stays listed until `take_finished()` returns it.
 - A move is completed exactly when its handler succeeds, and is only dropped if the drive gives another generation for its block. A move that fails is kept, with its count of failures and its handler's latest reason.
 - A block isn't queued, and its handler doesn't start, in the generation in which it was last moved.
-- `pending()` lists each pending move once, in order, and `next_due()` is the earliest of their times. `retried()`, `completed()` and `dropped()` have all the moves that belong there, and no others.
+- `pending()` lists each pending move once, in that order, whether it's due or not, and `next_due()` is the earliest of their times. `next_busy_start()` is the first time by which the gap has ended and an urgent move is due. `retried()`, `completed()` and `dropped()` have all the moves that belong there, and no others.
 
 Nothing waits between the drive's answers and a handler's start. The compiler also refuses any other way to start a stored handler, and any path that takes a move out of the queue without completing, requeuing or dropping it.
 
@@ -79,8 +112,8 @@ Nothing waits between the drive's answers and a handler's start. The compiler al
 
 ## What's only tested
 Examples and a plain model check these:
-- A run tries each move at most once, and ends.
+- A run tries each move at most once, and ends without waiting for the gap.
 - `retried()`, `completed()` and `dropped()` are in order, and list each move once.
 - The wording of `reason()`, and that a move prints as one line.
 
-A simulation runs the queue beside a host that erases blocks and keeps the drive busy, and a script runs a million moves. One limit is checked at run time: a move that failed 2^56 times would panic.
+A simulation runs the queue beside a host that erases blocks and keeps the drive busy, with a gap and without. Scripts run a million moves of each kind, and compare the cost of a move with 100,000 urgent ones backing off and with none. One limit is checked at run time: a move that failed 2^56 times would panic.

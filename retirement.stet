@@ -75,7 +75,7 @@ pub fn Queue.new(policy: RetryPolicy, busy_gap: BusyGap? = none) -> Queue {
   Queue { backlog: Backlog(policy), busy_gap }
 }
 
-// Takes the result of a patrol read. If the block needs moving, `relocate` is kept until idle time.
+// Takes the result of a patrol read. If the block needs moving, `relocate` is kept until its turn.
 // Calling a handler needs `tasks`, so leaving that out of `uses` keeps one from starting here.
 pub fn Queue.report(edit self, reading: Reading, take relocate: Handler) -> Verdict
     uses Clock, Drive {
