@@ -10,8 +10,10 @@ None.
 4. A block whose count is at or below its threshold is never queued.
 5. No move is lost: it stays pending until it's listed as completed or dropped.
 6. Only an urgent move ever starts on a busy drive, and only if the queue has a busy gap. At least the gap passes from the end of one such attempt to the start of the next.
-7. The same data is never moved twice.
+7. The same data is never moved twice. Data that a notice says was moved elsewhere counts as moved.
 8. No ordinary move starts while an urgent one that was due when the run began has yet to be tried.
+9. A move that was called off never starts, and is listed as dropped exactly once.
+10. A notice leaves every other pending move as it was, including one for another generation of the same block.
 
 ## Other rules
 ### Readings
@@ -21,7 +23,13 @@ None.
 - A reading is judged by its own count and level, and not by the move's worst count. So one that's below the worst count can still escalate.
 - A move stays urgent until it finishes, with the level that first made it so.
 - When a rewritten block is queued in place of its old move, the new move inherits nothing.
-- A block whose data has moved isn't queued again in the same erase generation, since what it holds is an old copy. That takes it that nothing more is written to it before its erase. A restart forgets what was moved.
+- A block whose data has moved, by its handler or as a notice says, isn't queued again in the same erase generation, since what it holds is an old copy. That takes it that nothing more is written to it before its erase. A restart forgets what was moved.
+
+### Notices
+- A notice calls off the block's pending move from the notice's generation, at once, whatever the state of the move or the drive, and even if the block has since been erased. With no such move, the answer is `not_pending`.
+- Whichever the answer, a later worrying reading of that data is answered `already_moved`, by rule 7.
+- A notice for a generation other than the one that the block is in now isn't remembered. So a late notice can't make the queue forget that newer data has moved.
+- A notice neither uses the busy gap nor resets it.
 
 ### Order
 - Of the moves that were due when a run began, urgent ones go first: by fewest failures, then highest worst count, then earliest due, then lowest block number. One that's backing off holds up nothing.
@@ -36,17 +44,18 @@ None.
 - The next busy start is the earliest due time of an urgent move, or the end of the gap if that's later. There's none without a gap or an urgent move. The next due time is the earliest of all the moves.
 
 ### Failures and erases
-- A move is never given up. It's retried at the ceiling until it succeeds or its block is erased.
+- A move is never given up. It's retried at the ceiling until it succeeds, its block is erased or it's called off.
 - A ceiling below the first delay is refused, and so is a first delay of zero or less.
 - A handler that fails because its task was canceled counts as a failure like any other.
-- An erased block's move stays listed as pending until its turn comes, or until the rewritten block is queued in its place. A healthy reading doesn't drop it. On a busy drive, its turn only comes when it could have started, so not during the gap.
+- An erased block's move stays listed as pending until its turn comes, it's called off, or the rewritten block is queued in its place. A healthy reading doesn't drop it. On a busy drive, its turn only comes when it could have started, so not during the gap.
 - If a block is erased while its handler is running, the handler's outcome stands, since it may have erased the block itself.
 
 ### What operators see
 - In the reason of a pending or completed move, the threshold is followed by ", risen to 71" if the count rose, then by "; urgent (critical level 60)" if it's urgent, and then by any failures. A dropped move's reason has neither of the first two.
+- A move that was called off is a dropped move. Its reason is "moved elsewhere (garbage collection)", with the notice's note in the brackets, even if that's empty, and then any failures.
 - A completed or dropped move still gives the worst count and the urgency that it had when it finished.
 - `retried()` lists every move that has failed, even if it has since completed or been dropped, until `take_finished()` removes it.
-- A printed move shows each control character in its handler's reason as U+FFFD. `reason()` keeps them.
+- A printed move shows each control character in its handler's reason or its notice's note as U+FFFD. `reason()` keeps them.
 
 ### Importing
 - A `trusted` import isn't supported. The compiler then refuses a handler that sleeps, reads the clock or asks `Drive`.
