@@ -289,6 +289,14 @@ pub fn Backlog.drop(edit self, take ticket: Ticket, found: Generation) {
   @finished.push(relocation.as_move(:dropped(found)))
 }
 
+// Drops a relocation whose data the controller has moved elsewhere.
+pub fn Backlog.call_off(edit self, take ticket: Ticket, take note: Text) {
+  claim @finished == old @finished + [(old ticket).relocation.as_move(:called_off(old note))]
+
+  Ticket { relocation } = take ticket
+  @finished.push(relocation.as_move(:called_off(note)))
+}
+
 pub fn Backlog.take_finished(edit self) -> List<Move> {
   claim result == old @finished and identical(@waiting, old @waiting)
 

@@ -28,10 +28,18 @@ pub fn Reading.urgent_level(self) -> Size? {
   if @is_worrying() and @corrected_bits > level { level } else { none }
 }
 
+// The controller's word that it has moved a block's data elsewhere by itself.
+pub data Notice {
+  block: Block,
+  generation: Generation,  // The one that the data was in, even if the block was erased since.
+  note: Text,              // What moved it, such as "garbage collection". Operators see this.
+}
+
 pub type Status =
   | pending(MonotonicTime)  // It may run from this time on.
   | completed
   | dropped(Generation)  // Its block had been erased, and was found in this generation.
+  | called_off(Text)     // It was dropped for a notice with this note.
 
 // How often a move has failed, why it last did, and how long it was then made to wait.
 pub data Retry { failures: Size, reason: Text, delay: Duration }
@@ -59,6 +67,7 @@ pub fn Move.reason(self) -> Text {
         + "{rise}{urgency}"
     }
     :dropped(found) => "erased since it was queued (generation {@reading.generation} to {found})"
+    :called_off(note) => "moved elsewhere ({note})"
   }
 
   retry = @retry else return cause
@@ -70,10 +79,10 @@ Move is Shown {
     state = match @status {
       :pending(_) => if @retry is some(retry) { "backing off {retry.delay}" } else { "pending" }
       :completed => "completed"
-      :dropped(_) => "dropped"
+      :dropped(_) | :called_off(_) => "dropped"
     }
 
-    // A handler's reason may hold line breaks, which would split an operator's listing.
+    // A handler's reason or a note may hold line breaks, which would split an operator's listing.
     "block {@reading.block} {state}: {printf.replace_control_chars(@reason())}"
   }
 }

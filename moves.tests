@@ -59,3 +59,22 @@ test "any move prints as one plain line, and its reason() keeps the handler's wo
   expect "{move}".char_list().all(char => not char.is_unsafe_to_print())
   expect move.reason().ends_with("(last: {reason})")
 }
+
+test "a move that was called off gives its note and any failure, but no rise or urgency" {
+  status = Status.called_off("wear leveling")
+  cause = "moved elsewhere (wear leveling)"
+  expect shown(status) == "block 7 dropped: {cause}"
+  expect shown(status, 2) == "block 7 dropped: {cause}; failed 2 times (last: no free block)"
+  expect Move { reading, status, risen_to: 71, urgent_level: 50 }.reason() == cause
+}
+
+expect shown(:called_off("")) == "block 7 dropped: moved elsewhere ()"
+
+expect shown(:called_off("a\r\nb\u{2028}c"))
+  == "block 7 dropped: moved elsewhere (a\u{fffd}\u{fffd}b\u{fffd}c)"
+
+test "any note prints as one plain line, and reason() keeps its words" (note: Text) {
+  move = Move { reading, status: :called_off(note) }
+  expect "{move}".char_list().all(char => not char.is_unsafe_to_print())
+  expect move.reason() == "moved elsewhere ({note})"
+}

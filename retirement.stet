@@ -15,6 +15,7 @@ import ./retry
 pub type Block = moves.Block
 pub type Generation = moves.Generation
 pub type Reading = moves.Reading
+pub type Notice = moves.Notice
 pub type Move = moves.Move
 pub type Status = moves.Status
 pub type Retry = moves.Retry
@@ -40,6 +41,9 @@ pub type Verdict =
   | already_moved  // The data has been copied out, and the block hasn't been erased since.
   | escalated      // The data already had an ordinary move, which is now urgent.
 
+// What a notice led to.
+pub type NoticeVerdict = called_off | not_pending
+
 // The claims on when a move may start are about `run_handler`, so nothing else may start one.
 claim never uses SealedHandler.run except [run_handler]
 claim never uses run_handler except [Queue.attempt]
@@ -48,7 +52,8 @@ claim never uses Queue.attempt except [Queue.run_while_idle]
 // Nor may a move be added, finished or forgotten, except by the functions that claim when it is.
 claim never uses Backlog.new except [Queue.new]
 claim never uses Backlog.enqueue except [Queue.report, Queue.attempt]
-claim never uses Backlog.dequeue except [Queue.report, Queue.attempt]
+claim never uses Backlog.dequeue except [Queue.report, Queue.report_moved, Queue.attempt]
+claim never uses Backlog.call_off except [Queue.report_moved]
 claim never uses Backlog.take_finished except [Queue.take_finished]
 
 // It's unique because a copy would run each relocation a second time.
@@ -158,6 +163,38 @@ pub fn Queue.report(edit self, reading: Reading, take relocate: Handler) -> Verd
   })
 
   :queued
+}
+
+// Takes the controller's notice that it has moved a block's data, and drops any move for that data.
+pub fn Queue.report_moved(edit self, notice: Notice) -> NoticeVerdict uses nothing {
+  spec earlier = old @backlog
+
+  claim (result == :called_off)
+    == (earlier.waiting.get(notice.block)?.reading.generation == notice.generation)
+  claim if result == :called_off {
+    earlier.waiting.get(notice.block) is some(relocation)
+      and @backlog.finished == earlier.finished + [relocation.as_move(:called_off(notice.note))]
+      and not @backlog.waiting.has(notice.block)
+  } else {
+    identical(@backlog.waiting, earlier.waiting) and @backlog.finished == earlier.finished
+  }
+
+  // No notice can cost other data its move, even in the same block, or change that move.
+  claim every block, relocation in earlier.waiting {
+    (block == notice.block and relocation.reading.generation == notice.generation)
+      or identical(@backlog.waiting.get(block), some(relocation))
+  }
+
+  claim @backlog.has_lost_none_of(earlier)
+  claim @backlog.only_changed(notice.block, earlier)
+
+  if @backlog.waiting.get(notice.block)?.reading.generation != notice.generation {
+    return :not_pending
+  }
+
+  ticket = @backlog.dequeue(notice.block)
+  @backlog.call_off(ticket, notice.note)
+  :called_off
 }
 
 // Runs the moves that are due, urgent ones first. Before each, it lets other tasks run, and then
@@ -500,14 +537,14 @@ pub fn Queue.completed(self) -> List<Move> {
   @backlog.finished.filter(move => move.status is :completed)
 }
 
-// Lists the moves whose blocks were erased first, in the order in which they were dropped.
+// Lists the moves that an erase or a notice dropped, in the order in which they were dropped.
 pub fn Queue.dropped(self) -> List<Move> {
   // No finished move is missing from both this list and `completed`.
   claim every move: Move {
     result.has(move) == (@backlog.finished.has(move) and move.status != :completed)
   }
 
-  @backlog.finished.filter(move => move.status is :dropped(_))
+  @backlog.finished.filter(move => move.status is :dropped(_) | :called_off(_))
 }
 
 // Removes the completed and dropped moves from the lists, and returns them in the order in which

@@ -1,6 +1,8 @@
 // Compares the queue with a plain model, written from SPEC.md and NOTES.md, over generated steps.
 
-import retirement { BusyGap, Drive, Move, Queue, Reading, Retry, RetryPolicy, Status, Verdict }
+import retirement {
+  BusyGap, Drive, Move, Notice, NoticeVerdict, Queue, Reading, Retry, RetryPolicy, Status, Verdict,
+}
 import runs
 import tasks
 import ./fake_drive { FakeDrive, Flash, read_block, report, threshold }
@@ -20,6 +22,8 @@ type Step =
   | patrol_with_level(FewBlocks, NearThreshold, NearThreshold)
   | patrol_then_erase(FewBlocks)
   | patrol_in(FewBlocks, FewGenerations)
+  | notice(FewBlocks, Text)
+  | notice_in(FewBlocks, FewGenerations)
   | erase(FewBlocks)
   | wait(Seconds)
   | run_well(Load)
@@ -89,6 +93,16 @@ fn Model.report(edit self, reading: Reading) -> Verdict {
   :queued
 }
 
+fn Model.report_moved(edit self, notice: Notice) -> NoticeVerdict {
+  at = @waiting.find_where(move => {
+    move.reading.block == notice.block and move.reading.generation == notice.generation
+  }) else return :not_pending
+
+  move = @waiting.remove(at)
+  @finished.push(move.shown_as(:called_off(notice.note)))
+  :called_off
+}
+
 fn Model.in_order(self) -> List<Waiting> {
   oldest_first = @waiting.sorted_by(move => (move.due, move.reading.block))
   urgent = oldest_first.filter(move => move.urgent_level is not none)
@@ -156,6 +170,14 @@ test "the queue agrees with a plain model" (steps: List<Step>, gap_seconds: Seco
         :patrol_in(block, generation) => {
           reading = Reading { ..read_block(block), generation }
           expect report(edit queue, reading) == model.report(reading)
+        }
+        :notice(block, note) => {
+          notice = Notice { block, generation: Drive.erase_generation(block), note }
+          expect queue.report_moved(notice) == model.report_moved(notice)
+        }
+        :notice_in(block, generation) => {
+          notice = Notice { block, generation, note: "wear leveling" }
+          expect queue.report_moved(notice) == model.report_moved(notice)
         }
         :erase(block) => Flash.erase(block)
         :wait(seconds) => _ = tasks.sleep(seconds * 1s)

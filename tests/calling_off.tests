@@ -1,0 +1,139 @@
+import retirement { Block, BusyGap, Drive, Generation, Move, Notice, Queue, RetryPolicy }
+import runs
+import tasks
+import ./fake_drive { FakeDrive, Flash, blocks, read_with_level, report }
+
+with Drive, Flash = FakeDrive { generations: Map.of([1, 2, 3, 4, 5, 7], block => (block, 1)) }
+
+fn queue_with_gap() -> Queue { Queue(RetryPolicy(10ms, 1s), busy_gap: BusyGap(100ms)) }
+
+fn notice(block: Block, generation: Generation = 1, note: Str = "garbage collection") -> Notice {
+  Notice { block, generation, note }
+}
+
+fn started_blocks() -> List<Block> { Flash.copy_out.calls.map(call => call.args.block) }
+
+test "a notice drops its block's move at once, and the others still run" {
+  runs.keeping(() => {
+    var queue = queue_with_gap()
+    for block in [1, 2, 3] { _ = report(edit queue, read_with_level(block, 45)) }
+    expect queue.report_moved(notice(2)) == :called_off
+    expect blocks(queue.pending()) == [1, 3]
+    expect queue.dropped().map(move => "{move}")
+      == ["block 2 dropped: moved elsewhere (garbage collection)"]
+
+    queue.run_while_idle()
+    expect started_blocks() == [1, 3] and blocks(queue.completed()) == [1, 3]
+    expect blocks(queue.dropped()) == [2]
+  })
+}
+
+test "a move that's backing off is called off, and keeps its failures" {
+  runs.keeping(() => {
+    var queue = queue_with_gap()
+    _ = report(edit queue, read_with_level(7, each(45, 70)))
+    Flash.set_failing(true)
+    Flash.set_reason("ECC")
+    queue.run_while_idle()
+
+    _ = tasks.sleep(5ms)
+    expect queue.report_moved(notice(7, note: "wear leveling")) == :called_off
+    expect queue.next_due() is none and queue.next_busy_start() is none
+    expect queue.retried() == queue.dropped()
+    expect queue.dropped().map(move => move.reason())
+      == ["moved elsewhere (wear leveling); failed 1 time (last: ECC)"]
+
+    _ = tasks.sleep(5ms)
+    queue.run_while_idle()
+    expect started_blocks() == [7]
+  })
+}
+
+test "calling off an urgent move on a busy drive neither uses the gap nor resets it" {
+  runs.keeping(() => {
+    var queue = queue_with_gap()
+    zero = Clock.monotonic()
+    Flash.set_idle(false)
+    for (block, bits) in [(1, 70), (2, 65), (3, 62)] {
+      _ = report(edit queue, read_with_level(block, bits))
+    }
+
+    queue.run_while_idle()
+    expect started_blocks() == [1]
+
+    _ = tasks.sleep(50ms)
+    expect queue.report_moved(notice(2)) == :called_off
+    expect queue.dropped() is [move]
+      and move.reading.block == 2
+      and move.is_urgent()
+      and move.worst_count() == 65
+    expect queue.next_busy_start() == zero + 100ms
+    queue.run_while_idle()
+    expect started_blocks() == [1]
+
+    _ = tasks.sleep(50ms)
+    queue.run_while_idle()
+    expect started_blocks() == [1, 3]
+  })
+}
+
+test "a move that was called off keeps a count that rose, and its escalation" {
+  runs.keeping(() => {
+    var queue = queue_with_gap()
+    for bits in [45, 71] { _ = report(edit queue, read_with_level(4, bits)) }
+    _ = queue.report_moved(notice(4))
+    expect queue.dropped() is [move] and move.is_urgent() and move.worst_count() == 71
+  })
+}
+
+test "only a pending move is called off, and only once" {
+  runs.keeping(() => {
+    var queue = queue_with_gap()
+    _ = report(edit queue, read_with_level(4, 45))
+    expect queue.report_moved(notice(5)) == :not_pending
+    expect queue.report_moved(notice(4)) == :called_off
+    expect queue.report_moved(notice(4)) == :not_pending
+    expect blocks(queue.take_finished()) == [4] and queue.dropped().is_empty()
+  })
+}
+
+test "a notice for another generation leaves the block's move alone" {
+  runs.keeping(() => {
+    var queue = queue_with_gap()
+    Drive.generations[4] = 2
+    _ = report(edit queue, read_with_level(4, 45))
+    before = queue.pending()
+    generation = each(1, 3, Int.min_value(), Int.max_value())
+    expect queue.report_moved(notice(4, generation)) == :not_pending
+    expect queue.pending() == before and queue.dropped().is_empty()
+
+    queue.run_while_idle()
+    expect started_blocks() == [4]
+  })
+}
+
+test "a move is called off even if its block has been erased, and the new data can be queued" {
+  runs.keeping(() => {
+    var queue = queue_with_gap()
+    _ = report(edit queue, read_with_level(4, 45))
+    Drive.generations[4] = 2
+    expect queue.report_moved(notice(4)) == :called_off
+    expect report(edit queue, read_with_level(4, 50)) == :queued
+    expect queue.dropped().map(move => move.reason()) == ["moved elsewhere (garbage collection)"]
+  })
+}
+
+test "the status tells a move that was called off from one that was dropped for an erase" {
+  runs.keeping(() => {
+    var queue = queue_with_gap()
+    for block in [1, 2] { _ = report(edit queue, read_with_level(block, 45)) }
+    Drive.generations[1] = 2
+    _ = queue.report_moved(notice(2))
+    queue.run_while_idle()
+
+    // This one comes too late, since the move has already been dropped.
+    expect queue.report_moved(notice(1)) == :not_pending
+    expect queue.dropped().map(move => move.status)
+      == [:called_off("garbage collection"), :dropped(2)]
+  })
+}
