@@ -81,7 +81,7 @@ pub type Backlog {
   ordinary: sorted.SortedMap<(MonotonicTime, Block), ()> = sorted.SortedMap.new(),
   pub readonly urgent: UrgentTurns = UrgentTurns(),
   pub readonly finished: List<Move> = [],
-  pub readonly moved_in: Map<Block, Generation> = Map(),  // From each block's last completed move.
+  pub readonly moved_in: Map<Block, Generation> = Map(),  // Of each block's last data to be moved.
 }
   // A relocation is filed under its own block, so no block has two.
   claim every block, relocation in @waiting { relocation.reading.block == block }
@@ -129,7 +129,7 @@ pub type Backlog {
   }
 
   claim every pub method { @policy == old @policy }
-  claim every pub method except [complete] { identical(@moved_in, old @moved_in) }
+  claim every pub method except [complete, mark_moved] { identical(@moved_in, old @moved_in) }
 
 pub fn Backlog.new(policy: RetryPolicy) -> Backlog { Backlog { policy } }
 
@@ -295,6 +295,13 @@ pub fn Backlog.call_off(edit self, take ticket: Ticket, take note: Text) {
 
   Ticket { relocation } = take ticket
   @finished.push(relocation.as_move(:called_off(note)))
+}
+
+// Records that the controller has moved a block's data, in place of what was known of that block.
+pub fn Backlog.mark_moved(edit self, block: Block, generation: Generation) {
+  proved require @waiting.get(block)?.reading.generation != generation
+
+  @moved_in[block] = generation
 }
 
 pub fn Backlog.take_finished(edit self) -> List<Move> {

@@ -54,6 +54,7 @@ claim never uses Backlog.new except [Queue.new]
 claim never uses Backlog.enqueue except [Queue.report, Queue.attempt]
 claim never uses Backlog.dequeue except [Queue.report, Queue.report_moved, Queue.attempt]
 claim never uses Backlog.call_off except [Queue.report_moved]
+claim never uses Backlog.mark_moved except [Queue.report_moved]
 claim never uses Backlog.take_finished except [Queue.take_finished]
 
 // It's unique because a copy would run each relocation a second time.
@@ -66,9 +67,12 @@ pub unique type Queue {
     @backlog.policy == (old @backlog).policy and @busy_gap == old @busy_gap
   }
 
-  // Only a run changes the record of what has been moved, or the start of the gap.
-  claim every pub method except [run_while_idle] {
-    identical(@backlog.moved_in, (old @backlog).moved_in) and @gap_began == old @gap_began
+  // Only a run changes the start of the gap.
+  claim every pub method except [run_while_idle] { @gap_began == old @gap_began }
+
+  // Only a run or a notice changes the record of what has been moved.
+  claim every pub method except [run_while_idle, report_moved] {
+    identical(@backlog.moved_in, (old @backlog).moved_in)
   }
 
 // Without a busy gap, nothing starts on a busy drive.
@@ -166,7 +170,8 @@ pub fn Queue.report(edit self, reading: Reading, take relocate: Handler) -> Verd
 }
 
 // Takes the controller's notice that it has moved a block's data, and drops any move for that data.
-pub fn Queue.report_moved(edit self, notice: Notice) -> NoticeVerdict uses nothing {
+// Whether or not there was one, that data won't be queued again.
+pub fn Queue.report_moved(edit self, notice: Notice) -> NoticeVerdict uses Drive {
   spec earlier = old @backlog
 
   claim (result == :called_off)
@@ -185,16 +190,32 @@ pub fn Queue.report_moved(edit self, notice: Notice) -> NoticeVerdict uses nothi
       or identical(@backlog.waiting.get(block), some(relocation))
   }
 
+  // The notice is remembered if it's about the data that's in the block now, and only then.
+  claim last Drive.erase_generation(block) returned found
+    and block == notice.block
+    and @backlog.moved_in.get(block)
+      == if found == notice.generation { some(found) } else { earlier.moved_in.get(block) }
+
+  claim every other: Block {
+    other == notice.block or @backlog.moved_in.get(other) == earlier.moved_in.get(other)
+  }
+
   claim @backlog.has_lost_none_of(earlier)
   claim @backlog.only_changed(notice.block, earlier)
 
-  if @backlog.waiting.get(notice.block)?.reading.generation != notice.generation {
-    return :not_pending
+  is_pending = @backlog.waiting.get(notice.block)?.reading.generation == notice.generation
+  if is_pending {
+    ticket = @backlog.dequeue(notice.block)
+    @backlog.call_off(ticket, notice.note)
   }
 
-  ticket = @backlog.dequeue(notice.block)
-  @backlog.call_off(ticket, notice.note)
-  :called_off
+  // A block has one record, and a late notice mustn't replace the one for newer data. It needs
+  // none itself, since any reading of erased data is outdated.
+  if Drive.erase_generation(notice.block) == notice.generation {
+    @backlog.mark_moved(notice.block, notice.generation)
+  }
+
+  if is_pending { :called_off } else { :not_pending }
 }
 
 // Runs the moves that are due, urgent ones first. Before each, it lets other tasks run, and then

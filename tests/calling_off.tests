@@ -137,3 +137,49 @@ test "the status tells a move that was called off from one that was dropped for 
       == [:called_off("garbage collection"), :dropped(2)]
   })
 }
+
+test "data that was moved elsewhere isn't queued, whether or not it had a move, until an erase" {
+  runs.keeping(() => {
+    var queue = queue_with_gap()
+    if each(true, false) { _ = report(edit queue, read_with_level(4, 45)) }
+    _ = queue.report_moved(notice(4))
+    _ = queue.take_finished()
+    expect report(edit queue, read_with_level(4, each(45, 99))) == :already_moved
+    queue.run_while_idle()
+    expect started_blocks().is_empty()
+
+    Drive.generations[4] = 2
+    expect report(edit queue, read_with_level(4, 45)) == :queued
+  })
+}
+
+test "a late notice doesn't let newer data be moved twice" {
+  runs.keeping(() => {
+    var queue = queue_with_gap()
+    Drive.generations[4] = 2
+    _ = report(edit queue, read_with_level(4, 45))
+    if each(true, false) { queue.run_while_idle() } else { _ = queue.report_moved(notice(4, 2)) }
+    expect queue.report_moved(notice(4, 1)) == :not_pending
+    expect report(edit queue, read_with_level(4, 45)) == :already_moved
+  })
+}
+
+test "a notice for a block's new data can come before the one that calls off its old move" {
+  runs.keeping(() => {
+    var queue = queue_with_gap()
+    _ = report(edit queue, read_with_level(4, 45))
+    Drive.generations[4] = 2
+    expect queue.report_moved(notice(4, 2)) == :not_pending and blocks(queue.pending()) == [4]
+    expect queue.report_moved(notice(4, 1)) == :called_off
+    expect report(edit queue, read_with_level(4, 45)) == :already_moved
+  })
+}
+
+test "a notice for a generation that the block hasn't reached doesn't keep its data from moving" {
+  runs.keeping(() => {
+    var queue = queue_with_gap()
+    expect queue.report_moved(notice(4, 2)) == :not_pending
+    Drive.generations[4] = 2
+    expect report(edit queue, read_with_level(4, 45)) == :queued
+  })
+}

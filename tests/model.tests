@@ -48,6 +48,7 @@ type Model {
   waiting: List<Waiting> = [],
   finished: List<Move> = [],
   moved: List<Reading> = [],
+  notices: List<Notice> = [],
 }
 
 fn Waiting.retry(self) -> Retry? {
@@ -64,10 +65,15 @@ fn is_same_data(a: Reading, b: Reading) -> Bool {
   a.block == b.block and a.generation == b.generation
 }
 
+fn is_about(notice: Notice, reading: Reading) -> Bool {
+  notice.block == reading.block and notice.generation == reading.generation
+}
+
 fn Model.report(edit self, reading: Reading) -> Verdict {
   if reading.corrected_bits <= reading.threshold { return :healthy }
   if reading.generation != Drive.erase_generation(reading.block) { return :outdated }
   if @moved.any(other => is_same_data(other, reading)) { return :already_moved }
+  if @notices.any(notice => is_about(notice, reading)) { return :already_moved }
 
   is_critical = reading.critical_level is some(level) and reading.corrected_bits > level
   urgent_level = if is_critical { reading.critical_level } else { none }
@@ -94,10 +100,8 @@ fn Model.report(edit self, reading: Reading) -> Verdict {
 }
 
 fn Model.report_moved(edit self, notice: Notice) -> NoticeVerdict {
-  at = @waiting.find_where(move => {
-    move.reading.block == notice.block and move.reading.generation == notice.generation
-  }) else return :not_pending
-
+  if notice.generation == Drive.erase_generation(notice.block) { @notices.push(notice) }
+  at = @waiting.find_where(move => is_about(notice, move.reading)) else return :not_pending
   move = @waiting.remove(at)
   @finished.push(move.shown_as(:called_off(notice.note)))
   :called_off
