@@ -163,6 +163,16 @@ pub spec fn Backlog.has_lost_none_of(self, earlier: Backlog) -> Bool {
     and (every move in earlier.finished { @finished.has(move) })
 }
 
+// Whether each reading has just as many moves, pending or finished, as it had in `earlier`.
+pub spec fn Backlog.has_as_many_as(self, earlier: Backlog) -> Bool {
+  every reading: Reading { @count_moves(reading) == earlier.count_moves(reading) }
+}
+
+spec fn Backlog.count_moves(self, reading: Reading) -> Int {
+  pending_count = if @waiting.get(reading.block)?.reading == reading { 1 } else { 0 }
+  pending_count + @finished.count(move => move.reading == reading)
+}
+
 // Whether each block's last move is the one that `earlier` knew of, or else the one it had pending.
 pub spec fn Backlog.remembers_moves_of(self, earlier: Backlog) -> Bool {
   every block: Block {

@@ -201,6 +201,7 @@ pub fn Queue.report_moved(edit self, notice: Notice) -> NoticeVerdict uses Drive
   }
 
   claim @backlog.has_lost_none_of(earlier)
+  claim @backlog.has_as_many_as(earlier)
   claim @backlog.only_changed(notice.block, earlier)
 
   is_pending = @backlog.waiting.get(notice.block)?.reading.generation == notice.generation
@@ -277,6 +278,11 @@ pub fn Queue.run_while_idle(edit self) uses Clock, Drive, tasks {
     after let_others_run() returned _ { tasks.Tasks.canceled returned false }
   }
 
+  // Only a move that's still pending starts, so one that was called off can't.
+  claim before run_handler(relocation) {
+    (old @backlog).waiting.get(relocation.reading.block)?.reading == relocation.reading
+  }
+
   // No data is copied twice, whether it was moved in this run or in an earlier one.
   claim before run_handler(relocation) {
     (old @backlog).moved_in.get(relocation.reading.block) != relocation.reading.generation
@@ -322,6 +328,7 @@ pub fn Queue.run_while_idle(edit self) uses Clock, Drive, tasks {
     }
 
   claim @backlog.has_lost_none_of(old @backlog)
+  claim @backlog.has_as_many_as(old @backlog)
 
   // A retry falls due after this time, so a failing move can't keep the call from returning.
   started = Clock.monotonic()
@@ -330,6 +337,7 @@ pub fn Queue.run_while_idle(edit self) uses Clock, Drive, tasks {
     invariant @backlog.urgent.now == started
     invariant @has_latest_gap(old self)
     invariant @backlog.has_lost_none_of(old @backlog)
+    invariant @backlog.has_as_many_as(old @backlog)
     invariant @backlog.remembers_moves_of(old @backlog)
     invariant only_attempts_changed(@backlog, old @backlog)
     invariant every other, relocation in @backlog.waiting {
@@ -445,6 +453,7 @@ fn Queue.attempt(edit self, block: Block, is_busy: Bool) {
   claim @backlog.urgent.now == earlier.urgent.now and @busy_gap == old @busy_gap
   claim @backlog.only_changed(block, old @backlog)
   claim @backlog.has_lost_none_of(old @backlog)
+  claim @backlog.has_as_many_as(old @backlog)
 
   ticket = @backlog.dequeue(block)
 
@@ -563,6 +572,11 @@ pub fn Queue.dropped(self) -> List<Move> {
   // No finished move is missing from both this list and `completed`.
   claim every move: Move {
     result.has(move) == (@backlog.finished.has(move) and move.status != :completed)
+  }
+
+  // Nor is one listed more often than it was dropped.
+  claim every move in result {
+    result.count(other => other == move) == @backlog.finished.count(other => other == move)
   }
 
   @backlog.finished.filter(move => move.status is :dropped(_) | :called_off(_))
