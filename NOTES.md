@@ -27,7 +27,7 @@ None.
 
 ### Notices
 - A notice calls off the block's pending move from the notice's generation, at once, whatever the state of the move or the drive, and even if the block has since been erased. With no such move, the answer is `not_pending`.
-- Whichever the answer, a later worrying reading of that data is answered `already_moved`, by rule 7.
+- Whichever the answer, a later worrying reading of that data is answered `already_moved`, by rule 7, or `outdated` once the block is erased.
 - A notice for a generation other than the one that the block is in now isn't remembered. So a late notice can't make the queue forget that newer data has moved.
 - A notice neither uses the busy gap nor resets it.
 

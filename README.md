@@ -1,5 +1,5 @@
 # retirement
-A package for a flash controller's housekeeping loop. It moves data off blocks whose corrected-bit counts have climbed, before the errors become uncorrectable. You report each patrol read, with a handler that relocates the block. The queue keeps one move for each worrying block, runs it when the drive is idle, retries it after a growing delay, and drops it if the block was erased in the meantime. A critical block's move goes first, and can be let through on a busy drive.
+A package for a flash controller's housekeeping loop. It moves data off blocks whose corrected-bit counts have climbed, before the errors become uncorrectable. You report each patrol read, with a handler that relocates the block. The queue keeps one move for each worrying block, runs it when the drive is idle, retries it after a growing delay, and drops it if the block was erased in the meantime. A critical block's move goes first, and can be let through on a busy drive. If the controller empties a block itself, a notice calls its move off.
 
 ## Using it
 Add it with `stet add DIR flash/retirement`, and put `may use Clock, tasks` below its entry in your package.stet. Don't mark it `trusted`, or copy it into your own source: the compiler then holds your handlers to its claims, and refuses one that sleeps, reads the clock or asks `Drive`.
@@ -44,6 +44,7 @@ demo/main.stet has a whole loop, with handlers that change a simulated drive. Bu
 | Call | What it does |
 |-|-|
 | `report(reading, handler)` | Queues a move, or says why not: `healthy`, `outdated`, `already_pending`, `escalated` or `already_moved`. |
+| `report_moved(notice)` | Takes a notice that you've moved a block's data elsewhere. It answers `called_off` if that dropped a move, and otherwise `not_pending`. |
 | `run_while_idle()` | Runs the moves that are due, urgent ones first, until your task is canceled or the drive is busy. With a busy gap, it may start an urgent move even then. It lets other tasks run before each move. |
 | `next_due()` | Says when the next move may run. That stays in the past while the drive is busy, so rest between runs, as the demo does. |
 | `next_busy_start()` | Says when an urgent move may next start on a busy drive. It's none without a busy gap or an urgent move. |
@@ -79,18 +80,38 @@ block 6 completed: 65 corrected bits, over the threshold of 40; urgent (critical
 block 5 pending: 41 corrected bits, over the threshold of 40
 ```
 
+### Calling off a move
+When garbage collection or wear leveling has emptied a block, give the queue a `Notice` with the block, the generation that the data was in and a short note. A pending move from that generation is dropped at once, and its handler isn't called. That holds whether it's urgent or backing off, whether the drive is busy, and even if the block has since been erased. A notice neither uses the busy gap nor resets it.
+
+Give a notice even if the block has no move. Until the block is erased, a worrying reading of it is then answered `already_moved`, so the old copy isn't queued.
+
+This is the first program, with `Notice` imported, and this in place of its last two lines inside `runs.keeping`:
+```stet
+notice = Notice { block: 9, generation: 3, note: "garbage collection" }
+Console.print("{queue.report_moved(notice)}")
+queue.run_while_idle()
+for move in queue.dropped() { Console.print("{move}") }
+```
+```
+called_off
+moved block 7
+block 9 dropped: moved elsewhere (garbage collection)
+```
+The move is listed and taken like any other dropped move, and keeps its worst count, its urgency and its failures. Its `status` is `:called_off(note)`, where a move that was dropped for an erase has `:dropped(generation)`.
+
 ### Your side
 Keep to these:
 - **Keep the queue inside `runs.keeping`,** since it holds your handlers. Provide `Drive`, and any port that a handler uses, around that call. A provider that handlers change has to be a `shared type`.
 - **A block's generation changes at every erase, and never repeats.** Read it before the block, so that a count is never paired with a later generation than its own.
 - **A handler has to guard its own block if it waits, or if the host runs on another core or in hardware.** The generation is checked just before the handler starts, and the host can erase or write the block after that. With a busy gap, the host may already be at work when an urgent move starts. So lock the block and check its generation again, or check again as you remap it.
+- **Give a notice between runs, once all of the block's data has moved.** A run has the queue to itself, so keep the notices that come up during one, and give them before the next. If another task can empty a block during a run, the handler has to check for that itself.
 - **Fail with `MoveFailed` to get a retry.** A handler's panic isn't caught, and the queue is lost with it. To get a retry instead, do the handler's work inside `tasks.isolated`.
 
-The queue is only in memory, so after a restart the next patrol fills it again, even with a block that was moved and hasn't been erased yet. Queuing, escalating or running a move takes logarithmic time, however many are backing off. A run also spends that once on each urgent move that has fallen due since the last run, before it starts any. A million moves, a third of them retried, took about a second and 420 MB.
+The queue is only in memory, so after a restart the next patrol fills it again, even with a block that was moved and hasn't been erased yet. Queuing, escalating, calling off or running a move takes logarithmic time, however many are backing off. A run also spends that once on each urgent move that has fallen due since the last run, before it starts any. A million moves, a third of them retried, took about a second and 430 MB.
 
 ## What's proved
 - A handler only starts if the drive has just said that the block is in the generation that was recorded at scheduling. The drive must also have just said that it's idle, unless the move is urgent and the queue has a busy gap. Both are asked again for each move.
-- At least the gap passes from the end of one attempt that began on a busy drive to the start of the next, whether it succeeded or failed. A drop, an attempt on an idle drive and a reading all leave the gap as it was.
+- At least the gap passes from the end of one attempt that began on a busy drive to the start of the next, whether it succeeded or failed. A drop, an attempt on an idle drive, a reading and a notice all leave the gap as it was.
 - Other tasks get a turn between any two moves, even if no handler waits. No handler starts once the run's task is canceled.
 - A run only leaves a move that was due when it began if its task is canceled, or the drive has said that it's busy. On a busy drive, it only leaves an urgent one if there's no gap, or the gap hadn't passed when it last read the clock.
 - A block never has two moves pending.
@@ -99,21 +120,23 @@ The queue is only in memory, so after a restart the next patrol fills it again, 
 - A move's first delay is the configured one, and each later delay is double the last, up to the ceiling. A delay counts from the end of the failed attempt, and no other move or reading resets it, unless the block was erased.
 - No move starts before it's due. Of those that were due when a run began, urgent ones run first, in the order given above, and then ordinary ones in the order in which they fell due, and then by block number.
 - No move is lost. Each stays pending until it's listed as completed or dropped, and stays listed until `take_finished()` returns it.
-- A move is completed exactly when its handler succeeds, and is only dropped if the drive gives another generation for its block. A move that fails is kept, with its count of failures and its handler's latest reason.
-- A block isn't queued, and its handler doesn't start, in the generation in which it was last moved.
+- A move is completed exactly when its handler succeeds, and is only dropped if the drive gives another generation for its block, or a notice calls it off. A move that fails is kept, with its count of failures and its handler's latest reason.
+- A notice is answered `called_off` exactly when its block has a pending move from its generation. That move stops being pending, and is listed as dropped once, with the note, its worst count, its urgency and its failures. A run only starts moves that are pending, and neither a run nor another notice lists it again.
+- A notice leaves every other pending move as it was, including one for another generation of the same block. One that's answered `not_pending` changes no list.
+- A block isn't queued, and its handler doesn't start, in the generation in which it was last moved. A notice counts as such a move exactly when the drive says that the block is still in the notice's generation.
 - `pending()` lists each pending move once, in that order, whether it's due or not, and `next_due()` is the earliest of their times. `next_busy_start()` is the first time by which the gap has ended and an urgent move is due. `retried()`, `completed()` and `dropped()` have all the moves that belong there, and no others.
 
 Nothing waits between the drive's answers and a handler's start. The compiler also refuses any other way to start a stored handler, and any path that takes a move out of the queue without completing, requeuing or dropping it.
 
 ### Where the proofs stop
 - **At the call of your handler.** A proof can't name that call, so "starts", "succeeds" and "fails" above are about `SealedHandler.run` in handlers.stet. That's one line, which is given neither the block nor its retries. That it calls the handler once and passes on its outcome is only tested.
-- **At the drive's answers.** They're taken as true, and only tasks on the queue's own core are kept from changing them before the handler starts. That the same data is never moved twice also needs generations that never repeat, and a handler that doesn't fail once it has moved the data.
+- **At the drive's answers.** They're taken as true, and only tasks on the queue's own core are kept from changing them before the handler starts. That the same data is never moved twice also needs generations that never repeat, and a handler that doesn't fail once it has moved the data. That a move which was called off is never queued again needs those generations too.
 - **At your own code.** The proofs don't cover what a handler or a provider does, or the state of the queue after a panic.
 
 ## What's only tested
 Examples and a plain model check these:
 - A run tries each move at most once, and ends without waiting for the gap.
-- `retried()`, `completed()` and `dropped()` are in order, and list each move once.
+- `retried()`, `completed()` and `dropped()` are in order, and the first two list each move once.
 - The wording of `reason()`, and that a move prints as one line.
 
-A simulation runs the queue beside a host that erases blocks and keeps the drive busy, with a gap and without. Scripts run a million moves of each kind, and compare the cost of a move with 100,000 urgent ones backing off and with none. One limit is checked at run time: a move that failed 2^56 times would panic.
+A simulation runs the queue beside a host that erases blocks and keeps the drive busy, with a gap and without, and another runs it beside a garbage collector. Scripts run a million moves of each kind, and call off a million. They also compare the cost of a move with 100,000 urgent ones backing off and with none, and of a notice with 100,000 moves pending and with none. One limit is checked at run time: a move that failed 2^56 times would panic.
