@@ -110,28 +110,40 @@ Keep to these:
 The queue is only in memory, so after a restart the next patrol fills it again, even with a block that was moved and hasn't been erased yet. Queuing, escalating, calling off or running a move takes logarithmic time, however many are backing off. A run also spends that once on each urgent move that has fallen due since the last run, before it starts any. A million moves, a third of them retried, took about a second and 430 MB.
 
 ## What's proved
-- A handler only starts if the drive has just said that the block is in the generation that was recorded at scheduling. The drive must also have just said that it's idle, unless the move is urgent and the queue has a busy gap. Both are asked again for each move.
+Starting a move:
+- Before each handler starts, the drive is asked again, and has to say that the block is still in the generation that was recorded at scheduling. It also has to say that it's idle, unless the move is urgent and the queue has a busy gap.
 - At least the gap passes from the end of one attempt that began on a busy drive to the start of the next, whether it succeeded or failed. A drop, an attempt on an idle drive, a reading and a notice all leave the gap as it was.
-- Other tasks get a turn between any two moves, even if no handler waits. No handler starts once the run's task is canceled.
-- A run only leaves a move that was due when it began if its task is canceled, or the drive has said that it's busy. On a busy drive, it only leaves an urgent one if there's no gap, or the gap hadn't passed when it last read the clock.
-- A block never has two moves pending.
-- A block at or below its threshold is never queued, and nor is a reading whose generation isn't the drive's. Any other is, with its own handler, unless the same data is already pending or moved.
-- A new move is urgent exactly when its reading is critical. A later worrying reading of the same data raises its worst count, if it's higher, and makes it urgent if it's critical, and changes nothing else. The answer is `escalated` exactly when that made an ordinary move urgent. A move stays urgent, at the same level, until it finishes, and a rewritten block's new move inherits nothing.
-- A move's first delay is the configured one, and each later delay is double the last, up to the ceiling. A delay counts from the end of the failed attempt, and no other move or reading resets it, unless the block was erased.
-- No move starts before it's due. Of those that were due when a run began, urgent ones run first, in the order given above, and then ordinary ones in the order in which they fell due, and then by block number.
-- No move is lost. Each stays pending until it's listed as completed or dropped, and stays listed until `take_finished()` returns it.
-- A move is completed exactly when its handler succeeds, and is only dropped if the drive gives another generation for its block, or a notice calls it off. A move that fails is kept, with its count of failures and its handler's latest reason.
-- A notice is answered `called_off` exactly when its block has a pending move from its generation. That move stops being pending, and is listed as dropped once, with the note, its worst count, its urgency and its failures. A run only starts moves that are pending, and neither a run nor another notice lists it again.
-- A notice leaves every other pending move as it was, including one for another generation of the same block. One that's answered `not_pending` changes no list.
-- A block isn't queued, and its handler doesn't start, in the generation in which it was last moved. A notice counts as such a move exactly when the drive says that the block is still in the notice's generation.
-- `pending()` lists each pending move once, in that order, whether it's due or not, and `next_due()` is the earliest of their times. `next_busy_start()` is the first time by which the gap has ended and an urgent move is due. `retried()`, `completed()` and `dropped()` have all the moves that belong there, and no others.
+- Other tasks get a turn before each move, even if no handler waits. If the run's task has been canceled by then, the move doesn't start.
+- No move starts before it's due. Of those that were due when a run began, urgent ones run first, in the order given under "Urgent moves". Ordinary ones follow in the order in which they fell due, and then by block number.
+- A run gets to every move that was due when it began, unless its task is canceled or the drive says that it's busy. A busy drive only holds up an urgent move if the queue has no gap, or the gap hadn't passed when the run last read the clock.
 
-Nothing waits between the drive's answers and a handler's start. The compiler also refuses any other way to start a stored handler, and any path that takes a move out of the queue without completing, requeuing or dropping it.
+Readings:
+- A block never has two moves pending.
+- A block at or below its threshold is never queued, and nor is a reading whose generation isn't the drive's. Any other reading is queued, with its own handler, unless the same data is already pending or moved.
+- A new move is urgent exactly when its reading is critical. It inherits nothing from a move for the block's earlier data.
+- A later worrying reading of the same data raises the move's worst count, if it's higher, and makes the move urgent if it's critical. It changes nothing else. The answer is `escalated` exactly when an ordinary move became urgent.
+- A move stays urgent, at the same level, until it finishes.
+- The queue remembers the generation in which each block's data was last moved, and neither queues the block nor starts its handler in that generation.
+
+Outcomes:
+- No move is lost. Each stays pending until it's listed as completed or dropped, and stays listed until `take_finished()` returns it.
+- A move is completed exactly when its handler succeeds. It's only dropped if the drive gives another generation for its block, or a notice calls it off. A move that fails is kept, with its count of failures and its handler's latest reason.
+- A move's first delay is the configured one, and each later delay is double the last, up to the ceiling. A delay counts from the end of the failed attempt, and no other move or reading resets it, unless the block was erased.
+
+Notices:
+- A notice is answered `called_off` exactly when its block has a pending move from its generation. That move then never starts. It's listed as dropped once, with the note, its worst count, its urgency and its failures.
+- A notice leaves every other pending move as it was, including one for another generation of the same block. One that's answered `not_pending` changes no list.
+- Whichever the answer, the data is remembered as moved exactly when the drive says that the block is still in the notice's generation.
+
+Lists and times:
+- `pending()` lists each pending move once, in the order in which they'd run if all were due. `retried()`, `completed()` and `dropped()` have all the moves that belong there, and no others.
+- `next_due()` is the earliest time at which a pending move is due. `next_busy_start()` is the first time by which the gap has ended and an urgent move is due.
 
 ### Where the proofs stop
-- **At the call of your handler.** A proof can't name that call, so "starts", "succeeds" and "fails" above are about `SealedHandler.run` in handlers.stet. That's one line, which is given neither the block nor its retries. That it calls the handler once and passes on its outcome is only tested.
-- **At the drive's answers.** They're taken as true, and only tasks on the queue's own core are kept from changing them before the handler starts. That the same data is never moved twice also needs generations that never repeat, and a handler that doesn't fail once it has moved the data. That a move which was called off is never queued again needs those generations too.
-- **At your own code.** The proofs don't cover what a handler or a provider does, or the state of the queue after a panic.
+- **Between the checks and your handler.** It's proved that the generation, the idle drive and a cancel are checked before each start. That no other task runs between those checks and the handler, and so makes them out of date, is only tested. Nothing holds off a host on another core.
+- **At the call of your handler.** Only handlers.stet can call a stored handler, and the proofs can't see into that call. That it has just one way to do so, which calls the handler once and passes on its outcome, is only tested.
+- **At the drive's answers.** They're taken as true. Only a block's last move is remembered, so generations must never repeat, or data that was moved or called off could be queued again.
+- **At your own code.** The proofs don't cover what a handler or a provider does, or the state of the queue after a panic. A handler that fails after it has moved the data is retried, and may move it twice.
 
 ## What's only tested
 Examples and a plain model check these:
