@@ -1,0 +1,97 @@
+// Urgent retries take turns with all the other moves.
+
+import retirement { Block, BusyGap, Drive, MoveFailed, Queue, RetryPolicy }
+import runs
+import tasks
+import ./fake_drive { FakeDrive, Flash, blocks, read_with_level, report }
+
+with Drive, Flash = FakeDrive {}
+
+const gap = 100ms
+
+fn new_queue(busy_gap: BusyGap? = none) -> Queue { Queue(RetryPolicy(10ms, 1s), busy_gap) }
+
+fn started_blocks() -> List<Block> { Flash.copy_out.calls.map(call => call.args.block) }
+
+fn run_failing(edit queue: Queue) {
+  Flash.set_failing(true)
+  queue.run_while_idle()
+  Flash.set_failing(false)
+}
+
+// The host gets back to work as soon as this starts, so an idle spell only has room for one move.
+fn copy_as_host_resumes(block: Block, is_bad: Bool) {
+  Flash.set_idle(false)
+  Flash.copy_out(block)
+  if is_bad { fail MoveFailed { reason: "ECC" } }
+}
+
+// A bad block's handler always fails.
+fn report_for_one_spell(edit queue: Queue, block: Block, bits: Size, is_bad: Bool = false) {
+  _ = queue.report(read_with_level(block, bits), () => copy_as_host_resumes(block, is_bad))
+}
+
+fn run_after(edit queue: Queue, rest: Duration, is_idle: Bool) {
+  _ = tasks.sleep(rest)
+  Flash.set_idle(is_idle)
+  queue.run_while_idle()
+}
+
+test "a critical block that has failed once is retried, though new ones keep coming" {
+  runs.keeping(() => {
+    var queue = new_queue(BusyGap(gap))
+    Flash.set_idle(false)
+    _ = report(edit queue, read_with_level(0, 99))
+    run_failing(edit queue)
+    for block in 1..=3 {
+      _ = tasks.sleep(gap)
+      _ = report(edit queue, read_with_level(block, 61))
+      queue.run_while_idle()
+    }
+
+    expect started_blocks() == [0, 0, 1, 2]
+  })
+}
+
+test "a critical block that always fails leaves every second turn to the ordinary moves" {
+  runs.keeping(() => {
+    var queue = new_queue()
+    report_for_one_spell(edit queue, 0, 70, is_bad: true)
+    for block in 1..=3 { report_for_one_spell(edit queue, block, 59) }
+    for _ in 0..8 { run_after(edit queue, 1s, is_idle: true) }
+    expect started_blocks() == [0, 0, 1, 0, 2, 0, 3, 0]
+  })
+}
+
+test "urgent retries are listed after new urgent moves, and take turns by when they fell due" {
+  runs.keeping(() => {
+    var queue = new_queue()
+    _ = report(edit queue, read_with_level(1, 65))
+    run_failing(edit queue)
+    _ = tasks.sleep(5ms)
+    _ = report(edit queue, read_with_level(2, 90))
+    run_failing(edit queue)
+
+    _ = tasks.sleep(15ms)
+    for (block, bits) in [(3, 70), (4, 45), (5, 45)] {
+      _ = report(edit queue, read_with_level(block, bits))
+    }
+
+    expect blocks(queue.pending()) == [3, 1, 2, 4, 5]
+    queue.run_while_idle()
+    expect Flash.copied == [1, 3, 2, 4, 5]
+  })
+}
+
+test "an ordinary move holds up no retry on a busy drive, and has the turn once it's idle" {
+  runs.keeping(() => {
+    var queue = new_queue(BusyGap(gap))
+    report_for_one_spell(edit queue, 0, 70, is_bad: true)
+    _ = report(edit queue, read_with_level(1, 45))
+    for rest in [0ms, gap, gap] { run_after(edit queue, rest, is_idle: false) }
+    expect started_blocks() == [0, 0, 0]
+
+    run_after(edit queue, gap, is_idle: true)
+    expect started_blocks() == [0, 0, 0, 1, 0]
+  })
+}
