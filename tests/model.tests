@@ -46,6 +46,7 @@ type Model {
   gap: Duration?,
   busy_ends: List<MonotonicTime> = [],
   waiting: List<Waiting> = [],
+  attempts: List<Waiting> = [],  // Each move as it was when its handler started.
   finished: List<Move> = [],
   moved: List<Reading> = [],
   notices: List<Notice> = [],
@@ -55,6 +56,8 @@ fn Waiting.retry(self) -> Retry? {
   if @failures == 0 { return none }
   Retry { failures: @failures, reason: @reason, delay: delays[min(@failures, 4) - 1] }
 }
+
+fn Waiting.is_urgent_retry(self) -> Bool { @urgent_level is not none and @failures > 0 }
 
 fn Waiting.shown_as(self, take status: Status) -> Move {
   risen_to = if @worst == @reading.corrected_bits { none } else { some(@worst) }
@@ -109,31 +112,43 @@ fn Model.report_moved(edit self, notice: Notice) -> NoticeVerdict {
 
 fn Model.in_order(self) -> List<Waiting> {
   oldest_first = @waiting.sorted_by(move => (move.due, move.reading.block))
-  urgent = oldest_first.filter(move => move.urgent_level is not none)
+  never_failed = oldest_first.filter(move => move.urgent_level is not none and move.failures == 0)
 
   // The sort is stable, so ties stay oldest first.
-  urgent.sorted_by(move => (move.failures, -move.worst))
+  never_failed.sorted_by(move => -move.worst)
+    + oldest_first.filter(move => move.is_urgent_retry())
     + oldest_first.filter(move => move.urgent_level is none)
 }
 
-// Every handler fails with `failure`, or succeeds if that's none.
+fn Model.next_move(self, load: Load) -> Waiting? {
+  now = Clock.monotonic()
+  is_past_gap = @gap is some(gap) and @busy_ends.all(end => now - end >= gap)
+  may_start = @in_order().filter(move => {
+    move.due <= now and (load == :idle or (move.urgent_level is not none and is_past_gap))
+  })
+
+  retries = may_start.filter(move => move.is_urgent_retry())
+  others = may_start.filter(move => not move.is_urgent_retry())
+  is_after_retry = @attempts.last() is some(previous) and previous.is_urgent_retry()
+  in_turn = if is_after_retry { others + retries } else { retries + others }
+  in_turn.first()
+}
+
+// Every handler fails with `failure`, or succeeds if that's none. They take no time.
 fn Model.run(edit self, load: Load, failure: Str?) {
   now = Clock.monotonic()
-  in_order = @in_order()
-  @waiting = []
-  for move in in_order {
+  while @next_move(load) is some(move) {
     reading = move.reading
+    @waiting.retain(other => other != move)
     generation = Drive.erase_generation(reading.block)
-    is_past_gap = @gap is some(gap) and @busy_ends.all(end => now - end >= gap)
-    may_start =
-      move.due <= now and (load == :idle or (move.urgent_level is not none and is_past_gap))
-    if may_start and load == :busy and generation == reading.generation { @busy_ends.push(now) }
-
-    if not may_start {
-      @waiting.push(move)
-    } else if generation != reading.generation {
+    if generation != reading.generation {
       @finished.push(move.shown_as(:dropped(generation)))
-    } else if failure is some(reason) {
+      continue
+    }
+
+    @attempts.push(move)
+    if load == :busy { @busy_ends.push(now) }
+    if failure is some(reason) {
       due = now + delays[min(move.failures, 3)]
       @waiting.push(Waiting { ..move, due, failures: move.failures + 1, reason })
     } else {
@@ -209,6 +224,8 @@ test "the queue agrees with a plain model" (steps: List<Step>, gap_seconds: Seco
       expect queue.completed() == model.finished.filter(move => move.status == :completed)
       expect queue.dropped() == model.finished.filter(move => move.status != :completed)
       expect Flash.copied == model.moved.map(reading => reading.block)
+      expect Flash.copy_out.calls.map(call => call.args.block)
+        == model.attempts.map(move => move.reading.block)
     }
   })
 }

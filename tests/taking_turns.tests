@@ -95,3 +95,51 @@ test "an ordinary move holds up no retry on a busy drive, and has the turn once 
     expect started_blocks() == [0, 0, 0, 1, 0]
   })
 }
+
+// The next two tests don't say what the order is, only that nothing is left waiting without end.
+
+type Ordinary = Int where 41 <= it <= 60
+type Critical = Int where 61 <= it <= 99
+type Worrying = Int where 41 <= it <= 99
+
+// A block that turns up just before a run, which has room for at least one move.
+data Newcomer { bits: Worrying, is_bad: Bool, is_drive_idle: Bool }
+
+test "whatever comes after them, urgent moves that have failed are all retried in twice the runs" (
+  counts: List<Critical>,
+  newcomers: List<Newcomer>,
+) {
+  runs.keeping(() => {
+    var queue = new_queue(BusyGap(gap))
+    for block, bits in counts { _ = report(edit queue, read_with_level(block, bits)) }
+    run_failing(edit queue)
+
+    for runs_before, newcomer in newcomers {
+      report_for_one_spell(edit queue, counts.size + runs_before, newcomer.bits, newcomer.is_bad)
+      run_after(edit queue, gap, newcomer.is_drive_idle)
+      retried = Flash.copied.count(block => block < counts.size)
+      expect retried >= min(counts.size, (runs_before + 1) / 2)
+    }
+  })
+}
+
+test "however many bad blocks there are, ordinary moves get every second idle spell" (
+  bad_counts: List<Critical>,
+  counts: List<Ordinary>,
+  spells: List<Bool>,
+  has_gap: Bool,
+) {
+  runs.keeping(() => {
+    var queue = new_queue(if has_gap { BusyGap(gap) } else { none })
+    for i, bits in bad_counts { report_for_one_spell(edit queue, -1 - i, bits, is_bad: true) }
+    while queue.retried().size < bad_counts.size { run_after(edit queue, 0s, is_idle: true) }
+    for block, bits in counts { report_for_one_spell(edit queue, block, bits) }
+
+    var idle_spells = 0
+    for is_idle in spells {
+      run_after(edit queue, 1s, is_idle)
+      if is_idle { idle_spells += 1 }
+      expect queue.completed().size >= min(counts.size, idle_spells / 2)
+    }
+  })
+}
