@@ -11,9 +11,10 @@ None.
 5. No move is lost: it stays pending until it's listed as completed or dropped.
 6. Only an urgent move ever starts on a busy drive, and only if the queue has a busy gap. At least the gap passes from the end of one such attempt to the start of the next.
 7. The same data is never moved twice. Data that a notice says was moved elsewhere counts as moved.
-8. No ordinary move starts while an urgent one that was due when the run began has yet to be tried.
+8. No ordinary move starts ahead of an urgent one that has never failed and was due when the run began.
 9. A move that was called off never starts, and is listed as dropped exactly once.
 10. A notice leaves every other pending move as it was, including one for another generation of the same block.
+11. Neither urgent retries nor the other moves get two attempts in a row while the other side has a move that may start. An urgent retry is an urgent move that has failed, even before it became urgent.
 
 ## Other rules
 ### Readings
@@ -32,9 +33,12 @@ None.
 - A notice neither uses the busy gap nor resets it.
 
 ### Order
-- Of the moves that were due when a run began, urgent ones go first: by fewest failures, then highest worst count, then earliest due, then lowest block number. One that's backing off holds up nothing.
-- Ordinary moves follow in the order in which they fell due, and then by block number, whatever their counts.
-- The pending list has all the urgent moves in their order, due or not, and then the ordinary ones.
+- A move may start if it was due when the run began, and the drive is idle or rule 6 allows it. One that's backing off holds up nothing.
+- After an attempt at an urgent retry, another move goes next. After any other attempt, an urgent retry does. If that side has nothing that may start, the other side goes.
+- An attempt counts as what its move was when it started. The turn carries over between runs, idle or busy, and a drop, a reading or a notice doesn't change it.
+- Urgent retries go by earliest due, then lowest block number, whatever their counts and failures.
+- Of the others, urgent ones go first: by highest worst count, then earliest due, then lowest block number. Ordinary ones follow in the order in which they fell due, and then by block number, whatever their counts.
+- The pending list has the urgent moves that have never failed, then the urgent retries, then the ordinary moves, each in its order, due or not.
 - One run tries each move at most once, however long it takes.
 
 ### A busy drive

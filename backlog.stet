@@ -17,19 +17,32 @@ pub data Relocation {
 
 pub fn Relocation.is_urgent(self) -> Bool { @urgent_level is not none }
 
+// The failure may have come before it became urgent.
+pub fn Relocation.is_urgent_retry(self) -> Bool { @is_urgent() and @retry is not none }
+
 fn Relocation.rank(self) -> Rank {
-  failures = @retry?.failures else 0
-  Rank { failures, negated_count: -@worst_count, due: @due, block: @reading.block }
+  // Retries go by when they're due alone, so that none can keep getting ahead of another.
+  is_retry = @is_urgent_retry()
+  negated_count = if is_retry { 0 } else { -@worst_count }
+  Rank { is_retry, negated_count, due: @due, block: @reading.block }
 }
 
-// Whether this goes before `other` when both are due. It's the rule that `rank` has to agree with.
+// Whether this is listed before `other`. That's also the order in which they run, if both are
+// urgent retries or neither is. It's the rule that `rank` has to agree with.
 pub spec fn Relocation.goes_before(self, other: Relocation) -> Bool {
-  failures = @retry?.failures else 0
-  other_failures = other.retry?.failures else 0
+  is_new = @retry is none
   if @is_urgent() != other.is_urgent() { return @is_urgent() }
-  if @is_urgent() and failures != other_failures { return failures < other_failures }
-  if @is_urgent() and @worst_count != other.worst_count { return @worst_count > other.worst_count }
+  if @is_urgent() and is_new != (other.retry is none) { return is_new }
+  if @is_urgent() and is_new and @worst_count != other.worst_count {
+    return @worst_count > other.worst_count
+  }
+
   (@due, @reading.block) < (other.due, other.reading.block)
+}
+
+// Whether it may start in a run that began at `began`, once any busy gap has passed.
+pub spec fn Relocation.may_start(self, began: MonotonicTime, is_busy: Bool) -> Bool {
+  @due <= began and (@is_urgent() or not is_busy)
 }
 
 pub fn Relocation.as_move(self, take status: Status) -> Move {
@@ -189,11 +202,25 @@ pub spec fn Backlog.only_changed(self, block: Block, earlier: Backlog) -> Bool {
   }
 }
 
-// Whether `block` is due by `now`, and goes before every other that is.
-pub spec fn Backlog.is_next(self, block: Block, now: MonotonicTime) -> Bool {
-  @waiting.get(block) is some(next) and next.due <= now and every other, relocation in @waiting {
-    other == block or relocation.due > now or next.goes_before(relocation)
-  }
+// Whether `block` may start, is the first of its side that may, and doesn't take the other's turn.
+pub spec fn Backlog.is_next(
+  self,
+  block: Block,
+  began: MonotonicTime,
+  is_busy: Bool,
+  is_after_retry: Bool,
+) -> Bool {
+  @waiting.get(block) is some(next)
+    and next.may_start(began, is_busy)
+    and every other, relocation in @waiting {
+      if other != block and relocation.may_start(began, is_busy) {
+        if next.is_urgent_retry() == relocation.is_urgent_retry() {
+          next.goes_before(relocation)
+        } else {
+          next.is_urgent_retry() != is_after_retry
+        }
+      }
+    }
 }
 
 // Sets the time by which a relocation has to be due to get a turn.
@@ -204,15 +231,31 @@ pub fn Backlog.begin_run(edit self, now: MonotonicTime) {
   @urgent.set_time(now)
 }
 
-// Returns the block whose relocation runs next, of those that were due when the run began.
-pub fn Backlog.next_turn(self) -> Block? {
+// Whether any relocation is left of those that were due when the run began.
+pub fn Backlog.has_due(self) -> Bool {
+  claim result == any _, relocation in @waiting { relocation.due <= @urgent.now }
+
+  @next_due() is some(due) and due <= @urgent.now
+}
+
+// Returns the block whose relocation runs next, of those that were due when the run began. Urgent
+// retries take turns with all the others, and a side with nothing that may start gives up its turn.
+pub fn Backlog.next_turn(self, is_busy: Bool, is_after_retry: Bool) -> Block? {
   claim if result is some(block) {
-    @is_next(block, @urgent.now)
+    @is_next(block, @urgent.now, is_busy, is_after_retry)
   } else {
-    every _, relocation in @waiting { relocation.due > @urgent.now }
+    every _, relocation in @waiting { not relocation.may_start(@urgent.now, is_busy) }
   }
 
-  if @urgent.first_ready() is some(rank) { return rank.block }
+  retry = @urgent.first_ready(is_retry: true)?.block
+  other = @first_other(is_busy)
+  if is_after_retry { other else retry } else { retry else other }
+}
+
+// Returns the first block that may start, leaving out the urgent retries.
+fn Backlog.first_other(self, is_busy: Bool) -> Block? {
+  if @urgent.first_ready(is_retry: false) is some(rank) { return rank.block }
+  if is_busy { return none }
   (due, block) = try @ordinary.first()?.key
   if due <= @urgent.now { block } else { none }
 }
@@ -320,7 +363,7 @@ pub fn Backlog.take_finished(edit self) -> List<Move> {
   replace(edit @finished, [])
 }
 
-// Lists the pending moves in the order in which they'd run if all were due.
+// Lists the urgent moves that have never failed, the urgent retries, and then the ordinary moves.
 pub fn Backlog.pending(self) -> List<Move> {
   @turns().map(((due, block)) => @waiting[block].as_move(:pending(due)))
 }

@@ -1,5 +1,6 @@
 // Moves data off flash blocks whose corrected-bit counts have climbed, while the drive is idle.
-// Urgent moves go first, and may also be let through on a busy drive, with a gap between them.
+// Urgent moves go first, and may also be let through on a busy drive, with a gap between them. Once
+// they've failed, they take turns with the others.
 
 pub module
 
@@ -62,13 +63,16 @@ pub unique type Queue {
   backlog: Backlog,
   busy_gap: BusyGap?,
   gap_began: MonotonicTime? = none,  // The end of the last attempt that began on a busy drive.
+  is_after_retry: Bool = false,      // Whether the last attempt was at an urgent retry.
 }
   claim every pub method {
     @backlog.policy == (old @backlog).policy and @busy_gap == old @busy_gap
   }
 
-  // Only a run changes the start of the gap.
-  claim every pub method except [run_while_idle] { @gap_began == old @gap_began }
+  // Only a run changes the start of the gap, or whose turn it is.
+  claim every pub method except [run_while_idle] {
+    @gap_began == old @gap_began and @is_after_retry == old @is_after_retry
+  }
 
   // Only a run or a notice changes the record of what has been moved.
   claim every pub method except [run_while_idle, report_moved] {
@@ -219,9 +223,10 @@ pub fn Queue.report_moved(edit self, notice: Notice) -> NoticeVerdict uses Drive
   if is_pending { :called_off } else { :not_pending }
 }
 
-// Runs the moves that are due, urgent ones first. Before each, it lets other tasks run, and then
-// stops if the caller's task is canceled or past its deadline. It also stops if the drive is busy,
-// unless the move is urgent and the busy gap has passed. It never waits for the gap.
+// Runs the moves that are due. Urgent ones that have failed take turns with the others, of which
+// urgent ones go first. Before each, it lets other tasks run, and then stops if the caller's task
+// is canceled or past its deadline. It also stops if the drive is busy, unless an urgent move is
+// due and the busy gap has passed. It never waits for the gap.
 pub fn Queue.run_while_idle(edit self) uses Clock, Drive, tasks {
   // A move only starts in its own generation, and once it's due.
   claim before run_handler(relocation) {
@@ -249,9 +254,9 @@ pub fn Queue.run_while_idle(edit self) uses Clock, Drive, tasks {
     }
   }
 
-  // The gap is the one that the last attempt left, whether that was in this run or an earlier one.
-  claim @has_latest_gap(old self)
-  claim before Queue.attempt(queue, _, _) { queue.has_latest_gap(old self) }
+  // The gap and the turn are as the last attempt left them, in this run or in an earlier one.
+  claim @has_latest_gap_and_turn(old self)
+  claim before Queue.attempt(queue, _, _) { queue.has_latest_gap_and_turn(old self) }
 
   // Those answers are fresh. The drive is asked again after each move and after each wait, so no
   // other task on this core gets in between the answers and the start.
@@ -300,18 +305,32 @@ pub fn Queue.run_while_idle(edit self) uses Clock, Drive, tasks {
   claim before Queue.attempt(queue, _, _) { only_attempts_changed(queue.backlog, old @backlog) }
 
   // No move jumps the queue.
-  claim before Queue.attempt(queue, block, _) {
-    last Backlog.begin_run(_, began) returned _ and queue.backlog.is_next(block, began)
+  claim before Queue.attempt(queue, block, is_busy) {
+    last Backlog.begin_run(_, began) returned _
+      and queue.backlog.is_next(block, began, is_busy, queue.is_after_retry)
   }
 
-  // Whatever the order is, an urgent move that's due never waits behind an ordinary one.
+  // Whatever the order is, an urgent move that's due never waits behind an ordinary one, unless it
+  // has failed and the last attempt was at an urgent retry too.
   claim before Queue.attempt(queue, block, _) {
     last Backlog.begin_run(_, began) returned _ and every _, other in queue.backlog.waiting {
-      if other.is_urgent() and other.due <= began { queue.backlog.waiting[block].is_urgent() }
+      if other.is_urgent() and other.due <= began {
+        queue.backlog.waiting[block].is_urgent()
+          or (other.retry is not none and queue.is_after_retry)
+      }
     }
   }
 
-  // In those two claims, `began` is one reading of the clock.
+  // Nor does either side go twice in a row while the other has a move that may start.
+  claim before Queue.attempt(queue, block, is_busy) {
+    last Backlog.begin_run(_, began) returned _ and every _, other in queue.backlog.waiting {
+      if other.may_start(began, is_busy) and other.is_urgent_retry() != queue.is_after_retry {
+        queue.backlog.waiting[block].is_urgent_retry() != queue.is_after_retry
+      }
+    }
+  }
+
+  // In those three claims, `began` is one reading of the clock.
   claim Backlog.begin_run.calls.size == 1
   claim before Backlog.begin_run(_, began) { last Clock.monotonic() returned now and now == began }
 
@@ -333,9 +352,9 @@ pub fn Queue.run_while_idle(edit self) uses Clock, Drive, tasks {
   // A retry falls due after this time, so a failing move can't keep the call from returning.
   started = Clock.monotonic()
   @backlog.begin_run(started)
-  while @backlog.next_turn() is some(block) {
+  while @backlog.has_due() {
     invariant @backlog.urgent.now == started
-    invariant @has_latest_gap(old self)
+    invariant @has_latest_gap_and_turn(old self)
     invariant @backlog.has_lost_none_of(old @backlog)
     invariant @backlog.has_as_many_as(old @backlog)
     invariant @backlog.remembers_moves_of(old @backlog)
@@ -353,7 +372,8 @@ pub fn Queue.run_while_idle(edit self) uses Clock, Drive, tasks {
     let_others_run()
     if tasks.is_canceled() { return }
     is_busy = not Drive.is_idle()
-    if is_busy and not @may_start_while_busy(block, Clock.monotonic()) { return }
+    if is_busy and not @may_start_while_busy(Clock.monotonic()) { return }
+    block = @backlog.next_turn(is_busy, @is_after_retry) else return
     @attempt(block, is_busy)
   }
 }
@@ -363,11 +383,15 @@ spec fn Queue.is_past_gap(self, now: MonotonicTime) -> Bool {
   @busy_gap is some(busy_gap) and if @gap_began is some(began) { now - began >= busy_gap.length }
 }
 
-// Whether the gap is as the last attempt left it, or as it was in `earlier` if there was none.
-spec fn Queue.has_latest_gap(self, earlier: Queue) -> Bool {
+// Whether the gap and the turn are as the last attempt left them, or as in `earlier` if none did.
+spec fn Queue.has_latest_gap_and_turn(self, earlier: Queue) -> Bool {
   @busy_gap == earlier.busy_gap
-    and ((Queue.attempt never called and @gap_began == earlier.gap_began)
-      or (last Queue.attempt(queue, _, _) returned _ and @gap_began == queue.gap_began))
+    and ((Queue.attempt never called and @has_gap_and_turn_of(earlier))
+      or (last Queue.attempt(queue, _, _) returned _ and @has_gap_and_turn_of(queue)))
+}
+
+spec fn Queue.has_gap_and_turn_of(self, other: Queue) -> Bool {
+  @gap_began == other.gap_began and @is_after_retry == other.is_after_retry
 }
 
 // Whether each waiting relocation is as it was in `earlier`, or as an attempt at it left it.
@@ -384,10 +408,10 @@ spec fn only_attempts_changed(backlog: Backlog, earlier: Backlog) -> Bool {
 // make the drive busy, and no cancel could arrive, until the queue was empty.
 fn let_others_run() { _ = tasks.sleep(0s) }
 
-fn Queue.may_start_while_busy(self, block: Block, now: MonotonicTime) -> Bool {
+fn Queue.may_start_while_busy(self, now: MonotonicTime) -> Bool {
   busy_gap = @busy_gap else return false
-  if @gap_began is some(began) and now - began < busy_gap.length { return false }
-  @backlog.waiting.get(block) is some(relocation) and relocation.is_urgent()
+  began = @gap_began else return true
+  now - began >= busy_gap.length
 }
 
 fn Queue.attempt(edit self, block: Block, is_busy: Bool) {
@@ -442,6 +466,13 @@ fn Queue.attempt(edit self, block: Block, is_busy: Bool) {
 
   claim (is_busy and run_handler called) or @gap_began == old @gap_began
 
+  // An attempt counts as what its move was when it started, and a drop doesn't count.
+  claim if run_handler called {
+    @is_after_retry == (tried.is_urgent() and tried.retry is not none)
+  } else {
+    @is_after_retry == old @is_after_retry
+  }
+
   claim if @backlog.waiting.get(block) is some(next) {
     next.reading == tried.reading and identical(@backlog.moved_in, earlier.moved_in)
   }
@@ -460,6 +491,7 @@ fn Queue.attempt(edit self, block: Block, is_busy: Bool) {
   // Nothing may wait between this check and the handler, or another task could erase the block.
   found = Drive.erase_generation(block)
   if found != ticket.relocation.reading.generation { return @backlog.drop(ticket, found) }
+  @is_after_retry = ticket.relocation.is_urgent_retry()
   run_handler(ticket.relocation) catch failure {
     // The delay and the gap count from now, so that a slow failure doesn't use them up.
     ended = Clock.monotonic()
@@ -522,7 +554,8 @@ pub fn Queue.next_busy_start(self) -> MonotonicTime? {
   max(due, began + busy_gap.length)
 }
 
-// Lists the moves that have yet to finish: the urgent ones, due or not, and then the ordinary ones.
+// Lists the moves that have yet to finish, due or not: the urgent ones that have never failed, then
+// those that have, and then the ordinary ones.
 pub fn Queue.pending(self) -> List<Move> {
   // Every pending move is listed, and no block is listed twice.
   claim every _, relocation in @backlog.waiting {

@@ -4,8 +4,9 @@
 import sorted
 import ./moves { Block }
 
-// The move with the lowest rank goes first. The count is negated so that the highest one leads.
-pub data Rank { failures: Size, negated_count: Int, due: MonotonicTime, block: Block }
+// Of the retries, and of the others, the move with the lowest rank goes first. The count is negated
+// so that the highest one leads.
+pub data Rank { is_retry: Bool, negated_count: Int, due: MonotonicTime, block: Block }
 
 pub Rank is Ordered
 
@@ -66,14 +67,22 @@ pub fn UrgentTurns.set_time(edit self, now: MonotonicTime) {
   @now = now
 }
 
-// Returns the lowest rank of those that are due by `now`.
-pub fn UrgentTurns.first_ready(self) -> Rank? {
-  claim if result is some(first) { @has(first) and first.due <= @now }
-  claim every rank: Rank {
-    if @has(rank) and rank.due <= @now { result is some(first) and first <= rank }
+// Returns the lowest rank that's due by `now`, either of the retries or of the others.
+pub fn UrgentTurns.first_ready(self, is_retry: Bool) -> Rank? {
+  claim if result is some(first) {
+    @has(first) and first.due <= @now and first.is_retry == is_retry
   }
 
-  @ready.first()?.key
+  claim every rank: Rank {
+    if @has(rank) and rank.due <= @now and rank.is_retry == is_retry {
+      result is some(first) and first <= rank
+    }
+  }
+
+  least = Int.min_value()
+  lowest = Rank { is_retry, negated_count: least, due: MonotonicTime.distant_past(), block: least }
+  first = try @ready.iter().at_least(lowest).first()?.key
+  if first.is_retry == is_retry { first } else { none }
 }
 
 // Returns the rank of the move that's due soonest.

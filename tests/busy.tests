@@ -69,7 +69,7 @@ test "a block that keeps failing doesn't take every turn" {
     zero = Clock.monotonic()
     _ = queue.report(read_with_level(3, 70), () => always_fail(3))
     _ = report(edit queue, read_with_level(2, 65))
-    for runs_before, expected in [3, 2, 3] {
+    for runs_before, expected in [3, 3, 2, 3] {
       run_at(edit queue, zero + runs_before * 100ms)
       expect started_blocks()[runs_before..] == [expected]
     }

@@ -36,7 +36,7 @@ test "a rising count moves an urgent move up, and leaves an ordinary one in its 
   })
 }
 
-test "an urgent move that has failed goes after those that haven't, whatever its count" {
+test "an urgent move that has failed is listed after those that haven't, but has the next turn" {
   runs.keeping(() => {
     var queue = new_queue()
     _ = report(edit queue, read_with_level(1, 99))
@@ -50,7 +50,7 @@ test "an urgent move that has failed goes after those that haven't, whatever its
     _ = tasks.sleep(1s)
     Flash.set_failing(false)
     queue.run_while_idle()
-    expect Flash.copied == [3, 1, 2]
+    expect Flash.copied == [1, 3, 2]
   })
 }
 

@@ -1,6 +1,6 @@
 // Urgent retries take turns with all the other moves.
 
-import retirement { Block, BusyGap, Drive, MoveFailed, Queue, RetryPolicy }
+import retirement { Block, BusyGap, Drive, MoveFailed, Notice, Queue, RetryPolicy }
 import runs
 import tasks
 import ./fake_drive { FakeDrive, Flash, blocks, read_with_level, report }
@@ -93,6 +93,40 @@ test "an ordinary move holds up no retry on a busy drive, and has the turn once 
 
     run_after(edit queue, gap, is_idle: true)
     expect started_blocks() == [0, 0, 0, 1, 0]
+  })
+}
+
+test "a move that failed before it became urgent is an urgent retry, from its next attempt on" {
+  runs.keeping(() => {
+    var queue = new_queue()
+    _ = report(edit queue, read_with_level(1, 45))
+    for _ in 0..2 {
+      run_failing(edit queue)
+      _ = tasks.sleep(1s)
+    }
+
+    // Its second attempt was a retry, but not an urgent one, so the turn is still its own.
+    expect report(edit queue, read_with_level(1, 99)) == :escalated
+    _ = report(edit queue, read_with_level(2, 61))
+    expect blocks(queue.pending()) == [2, 1]
+    queue.run_while_idle()
+    expect Flash.copied == [1, 2]
+  })
+}
+
+test "a drop on either side, a reading and a notice all leave the turn as it was" {
+  runs.keeping(() => {
+    var queue = new_queue()
+    for block in 1..=4 { _ = report(edit queue, read_with_level(block, 70)) }
+    run_failing(edit queue)
+    _ = tasks.sleep(1s)
+    for block in 5..=8 { _ = report(edit queue, read_with_level(block, 45)) }
+    _ = queue.report_moved(Notice { block: 1, generation: 0, note: "wear leveling" })
+    (erased, order) = each((2, [3, 5, 4, 6, 7, 8]), (5, [2, 6, 3, 7, 4, 8]))
+    Flash.erase(erased)
+
+    queue.run_while_idle()
+    expect Flash.copied == order and blocks(queue.dropped()) == [1, erased]
   })
 }
 
