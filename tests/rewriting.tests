@@ -1,0 +1,42 @@
+// A reading of a block's new data shows that the move for its old data has nothing left to copy.
+
+import retirement { Drive, Notice, Reading, Verdict }
+import runs
+import ./fake_drive { FakeDrive, Flash, blocks, new_queue, read_with_level, report }
+
+with Drive, Flash = FakeDrive { is_busy: true, generations: Map.of([1, 2], block => (block, 1)) }
+
+test "a rewritten block's move is dropped by a healthy or an already moved reading, with no run" {
+  runs.keeping(() => {
+    var queue = new_queue()
+    for block in [1, 2] {
+      _ = report(edit queue, read_with_level(block, 70))
+      Drive.generations[block] = 2
+    }
+
+    expect report(edit queue, Reading { ..read_with_level(1, 0), generation: 1 }) == :healthy
+    expect blocks(queue.pending()) == [1, 2]
+    expect report(edit queue, read_with_level(1, 0)) == :healthy
+    expect blocks(queue.pending()) == [2]
+
+    notice = Notice { block: 2, generation: 2, note: "garbage collection" }
+    expect queue.report_moved(notice) == :not_pending
+    expect report(edit queue, read_with_level(2, 50)) == :already_moved
+    expect queue.pending().is_empty() and blocks(queue.dropped()) == [1, 2]
+    for move in queue.dropped() {
+      expect move.reason() == "erased since it was queued (generation 1 to 2)"
+    }
+  })
+}
+
+test "a reading from neither the move's generation nor the block's drops nothing" {
+  runs.keeping(() => {
+    var queue = new_queue()
+    _ = report(edit queue, read_with_level(1, 70))
+    before = queue.pending()
+    Drive.generations[1] = each(1, 2)
+    (bits, verdict) = each((0, Verdict.healthy), (99, Verdict.outdated))
+    expect report(edit queue, Reading { ..read_with_level(1, bits), generation: 3 }) == verdict
+    expect queue.pending() == before and queue.dropped().is_empty()
+  })
+}
