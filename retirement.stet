@@ -133,6 +133,14 @@ pub fn Queue.report(edit self, reading: Reading, take relocate: Handler) -> Verd
     @backlog.finished == (old @backlog).finished
   }
 
+  // Whatever the answer, a move for other data only outlasts a reading that's itself out of date.
+  claim if @backlog.waiting.get(reading.block) is some(kept) {
+    kept.reading.generation == reading.generation
+      or (last Drive.erase_generation(block) returned found
+        and block == reading.block
+        and found != reading.generation)
+  }
+
   // A worrying reading is only turned away for a reason that's true.
   claim if result == :outdated {
     last Drive.erase_generation(block) returned found

@@ -21,7 +21,7 @@ type Step =
   | patrol(FewBlocks, NearThreshold)
   | patrol_with_level(FewBlocks, NearThreshold, NearThreshold)
   | patrol_then_erase(FewBlocks)
-  | patrol_in(FewBlocks, FewGenerations)
+  | patrol_in(FewBlocks, NearThreshold, FewGenerations)
   | notice(FewBlocks, Text)
   | notice_in(FewBlocks, FewGenerations)
   | erase(FewBlocks)
@@ -73,8 +73,15 @@ fn is_about(notice: Notice, reading: Reading) -> Bool {
 }
 
 fn Model.report(edit self, reading: Reading) -> Verdict {
+  is_current = reading.generation == Drive.erase_generation(reading.block)
+  same_block = @waiting.find_where(other => other.reading.block == reading.block)
+  if is_current and same_block is some(at) and not is_same_data(@waiting[at].reading, reading) {
+    stale = @waiting.remove(at)
+    @finished.push(stale.shown_as(:dropped(reading.generation)))
+  }
+
   if reading.corrected_bits <= reading.threshold { return :healthy }
-  if reading.generation != Drive.erase_generation(reading.block) { return :outdated }
+  if not is_current { return :outdated }
   if @moved.any(other => is_same_data(other, reading)) { return :already_moved }
   if @notices.any(notice => is_about(notice, reading)) { return :already_moved }
 
@@ -85,11 +92,6 @@ fn Model.report(edit self, reading: Reading) -> Verdict {
     if not is_critical or move.urgent_level is not none { return :already_pending }
     move.urgent_level = urgent_level
     return :escalated
-  }
-
-  if @waiting.find_where(other => other.reading.block == reading.block) is some(at) {
-    stale = @waiting.remove(at)
-    @finished.push(stale.shown_as(:dropped(reading.generation)))
   }
 
   @waiting.push(Waiting {
@@ -186,8 +188,8 @@ test "the queue agrees with a plain model" (steps: List<Step>, gap_seconds: Seco
           Flash.erase(block)
           expect report(edit queue, reading) == model.report(reading)
         }
-        :patrol_in(block, generation) => {
-          reading = Reading { ..read_block(block), generation }
+        :patrol_in(block, bits, generation) => {
+          reading = Reading { ..read_block(block, bits), generation }
           expect report(edit queue, reading) == model.report(reading)
         }
         :notice(block, note) => {
