@@ -19,7 +19,8 @@ None.
 ## Other rules
 ### Readings
 - Each reading brings its own threshold, and may bring a critical level. It's critical if its count is above both, and is then queued as an urgent move.
-- A healthy, outdated or already moved reading changes nothing, however high its count.
+- Any reading from the generation that its block is in now at once drops the block's pending move from another generation, as erased, whatever the answer. Other readings drop nothing.
+- Apart from that, a healthy, outdated or already moved reading changes nothing, however high its count.
 - Any other reading of data that has a pending move raises that move's worst count, if it's higher. If it's critical and the move was ordinary, the move becomes urgent and the answer is `escalated`. Otherwise it's `already_pending`. The move keeps its first reading, its handler, its failures and its due time.
 - A reading is judged by its own count and level, and not by the move's worst count. So one that's below the worst count can still escalate.
 - A move stays urgent until it finishes, with the level that first made it so.
@@ -51,7 +52,7 @@ None.
 - A move is never given up. It's retried at the ceiling until it succeeds, its block is erased or it's called off.
 - A ceiling below the first delay is refused, and so is a first delay of zero or less.
 - A handler that fails because its task was canceled counts as a failure like any other.
-- An erased block's move stays listed as pending until its turn comes, it's called off, or the rewritten block is queued in its place. A healthy reading doesn't drop it. On a busy drive, its turn only comes when it could have started, so not during the gap.
+- An erased block's move stays listed as pending until its turn comes, it's called off, or there's a reading from the block's new generation. On a busy drive, its turn only comes when it could have started, so not during the gap.
 - If a block is erased while its handler is running, the handler's outcome stands, since it may have erased the block itself.
 
 ### What operators see

@@ -89,6 +89,7 @@ pub fn Queue.new(policy: RetryPolicy, busy_gap: BusyGap? = none) -> Queue {
 }
 
 // Takes the result of a patrol read. If the block needs moving, `relocate` is kept until its turn.
+// A reading of a rewritten block also drops any move for its old data, whatever the answer is.
 // Calling a handler needs `tasks`, so leaving that out of `uses` keeps one from starting here.
 pub fn Queue.report(edit self, reading: Reading, take relocate: Handler) -> Verdict
     uses Clock, Drive {
@@ -102,8 +103,6 @@ pub fn Queue.report(edit self, reading: Reading, take relocate: Handler) -> Verd
       and @backlog.waiting.get(reading.block) is some(next)
       and next.is_update_of(earlier, reading)
       and (result == :escalated) == (next.is_urgent() and not earlier.is_urgent())
-  } else {
-    identical(self, old self)
   }
 
   // The new move is due at once, and has the handler that came with the reading.
@@ -123,12 +122,17 @@ pub fn Queue.report(edit self, reading: Reading, take relocate: Handler) -> Verd
       and found == reading.generation
   }
 
-  // No reading can cost a block its move, unless the drive says that the block was erased.
-  claim if (old @backlog).waiting.get(reading.block) is some(earlier) and result == :queued {
-    last Drive.erase_generation(block) returned found
+  // No reading can cost a block its move, unless the drive says that the block was erased. Apart
+  // from that drop, one that's turned away changes nothing.
+  claim if (old @backlog).waiting.get(reading.block) is some(earlier)
+      and earlier.reading.generation != reading.generation
+      and last Drive.erase_generation(block) returned found
       and block == reading.block
-      and found != earlier.reading.generation
-      and @backlog.finished == (old @backlog).finished + [earlier.as_move(:dropped(found))]
+      and found == reading.generation {
+    @backlog.finished == (old @backlog).finished + [earlier.as_move(:dropped(found))]
+      and (result == :queued or not @backlog.waiting.has(reading.block))
+  } else if result is :healthy | :outdated | :already_moved {
+    identical(self, old self)
   } else {
     @backlog.finished == (old @backlog).finished
   }
@@ -156,18 +160,23 @@ pub fn Queue.report(edit self, reading: Reading, take relocate: Handler) -> Verd
   claim @backlog.has_lost_none_of(old @backlog)
   claim @backlog.only_changed(reading.block, old @backlog)
 
-  if not reading.is_worrying() { return :healthy }
-  if Drive.erase_generation(reading.block) != reading.generation { return :outdated }
-  if @backlog.moved_in.get(reading.block) == reading.generation { return :already_moved }
+  scheduled_in = @backlog.waiting.get(reading.block)?.reading.generation
+  has_other_move = scheduled_in is some(generation) and generation != reading.generation
 
-  if @backlog.waiting.get(reading.block)?.reading.generation is some(scheduled_in) {
-    if scheduled_in == reading.generation {
-      return if @backlog.update(reading) { :escalated } else { :already_pending }
-    }
+  // Most readings end here, without a call to the drive.
+  if not reading.is_worrying() and not has_other_move { return :healthy }
 
-    // The pending move was for data that's gone, and mustn't stand in the way of this one.
+  is_current = Drive.erase_generation(reading.block) == reading.generation
+  if is_current and has_other_move {
     stale = @backlog.dequeue(reading.block)
     @backlog.drop(stale, reading.generation)
+  }
+
+  if not reading.is_worrying() { return :healthy }
+  if not is_current { return :outdated }
+  if @backlog.moved_in.get(reading.block) == reading.generation { return :already_moved }
+  if scheduled_in == reading.generation {
+    return if @backlog.update(reading) { :escalated } else { :already_pending }
   }
 
   @backlog.enqueue(Relocation {
