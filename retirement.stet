@@ -244,7 +244,7 @@ pub fn Queue.report_moved(edit self, notice: Notice) -> NoticeVerdict uses Drive
 // urgent ones go first. Before each, it lets other tasks run, and then stops if the caller's task
 // is canceled or past its deadline. It also stops if the drive is busy, unless an urgent move is
 // due and the busy gap has passed. It never waits for the gap.
-pub fn Queue.run_while_idle(edit self) uses Clock, Drive, tasks {
+pub fn Queue.run_while_idle(edit self, limit: Int? = none) uses Clock, Drive, tasks {
   // A move only starts in its own generation, and once it's due.
   claim before run_handler(relocation) {
     last Drive.erase_generation(block) returned found
