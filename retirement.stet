@@ -300,6 +300,12 @@ pub fn Queue.run_while_idle(edit self, limit: Int? = none) uses Clock, Drive, ta
     after let_others_run() returned _ { tasks.Tasks.canceled returned false }
   }
 
+  // It never starts more handlers than its limit, and doesn't linger once that many have ended.
+  claim if limit is some(most) { run_handler.calls.size <= max(most, 0) }
+  claim before let_others_run() {
+    if limit is some(most) { run_handler.calls.size < most }
+  }
+
   // Only a move that's still pending starts, so one that was called off can't.
   claim before run_handler(relocation) {
     (old @backlog).waiting.get(relocation.reading.block)?.reading == relocation.reading

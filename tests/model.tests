@@ -14,6 +14,7 @@ type FewBlocks = Int where 0 <= it <= 2
 type NearThreshold = Int where threshold - 1 <= it <= threshold + 3
 type FewGenerations = Int where -2 <= it <= 2
 type Seconds = Int where 1 <= it <= 6
+type Limit = Int where -1 <= it <= 3
 
 type Load = idle | busy
 
@@ -26,8 +27,8 @@ type Step =
   | notice_in(FewBlocks, FewGenerations)
   | erase(FewBlocks)
   | wait(Seconds)
-  | run_well(Load)
-  | run_failing(Load, Text)
+  | run_well(Load, Limit?)
+  | run_failing(Load, Limit?, Text)
   | take_finished
 
 // The delays of the test's policy. The last one repeats.
@@ -137,9 +138,11 @@ fn Model.next_move(self, load: Load) -> Waiting? {
 }
 
 // Every handler fails with `failure`, or succeeds if that's none. They take no time.
-fn Model.run(edit self, load: Load, failure: Str?) {
+fn Model.run(edit self, load: Load, limit: Int?, failure: Str?) {
   now = Clock.monotonic()
+  attempts_before = @attempts.size
   while @next_move(load) is some(move) {
+    if limit is some(most) and @attempts.size - attempts_before >= most { return }
     reading = move.reading
     @waiting.retain(other => other != move)
     generation = Drive.erase_generation(reading.block)
@@ -202,18 +205,18 @@ test "the queue agrees with a plain model" (steps: List<Step>, gap_seconds: Seco
         }
         :erase(block) => Flash.erase(block)
         :wait(seconds) => _ = tasks.sleep(seconds * 1s)
-        :run_well(load) => {
+        :run_well(load, limit) => {
           Flash.set_idle(load == :idle)
           Flash.set_failing(false)
-          queue.run_while_idle()
-          model.run(load, none)
+          queue.run_while_idle(limit)
+          model.run(load, limit, none)
         }
-        :run_failing(load, reason) => {
+        :run_failing(load, limit, reason) => {
           Flash.set_idle(load == :idle)
           Flash.set_failing(true)
           Flash.set_reason(reason)
-          queue.run_while_idle()
-          model.run(load, reason)
+          queue.run_while_idle(limit)
+          model.run(load, limit, reason)
         }
         :take_finished => expect queue.take_finished() == replace(edit model.finished, [])
       }
