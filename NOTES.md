@@ -15,6 +15,7 @@ None.
 9. A move that was called off never starts, and is listed as dropped exactly once.
 10. A notice leaves every other pending move as it was, including one for another generation of the same block.
 11. Neither urgent retries nor the other moves get two attempts in a row while the other side has a move that may start. An urgent retry is an urgent move that has failed, even before it became urgent.
+12. A run never starts more handlers than its limit.
 
 ## Other rules
 ### Readings
@@ -41,6 +42,10 @@ None.
 - Of the others, urgent ones go first: by highest worst count, then earliest due, then lowest block number. Ordinary ones follow in the order in which they fell due, and then by block number, whatever their counts.
 - The pending list has the urgent moves that have never failed, then the urgent retries, then the ordinary moves, each in its order, due or not.
 - One run tries each move at most once, however long it takes.
+
+### A run's limit
+- A run with a limit returns as soon as that many handlers have ended, whether they succeeded or failed, and cuts none short. With a limit of zero or less, it does nothing.
+- Drops don't count toward the limit. An erased block's move that's next when the limit is reached is left for a later run.
 
 ### A busy drive
 - A busy gap of zero or less is refused.

@@ -244,6 +244,9 @@ pub fn Queue.report_moved(edit self, notice: Notice) -> NoticeVerdict uses Drive
 // urgent ones go first. Before each, it lets other tasks run, and then stops if the caller's task
 // is canceled or past its deadline. It also stops if the drive is busy, unless an urgent move is
 // due and the busy gap has passed. It never waits for the gap.
+//
+// With a limit, it returns as soon as that many handlers have ended. Use that to keep a run short,
+// since a deadline also cuts short the waits of the handler that's running.
 pub fn Queue.run_while_idle(edit self, limit: Int? = none) uses Clock, Drive, tasks {
   // A move only starts in its own generation, and once it's due.
   claim before run_handler(relocation) {
@@ -306,6 +309,8 @@ pub fn Queue.run_while_idle(edit self, limit: Int? = none) uses Clock, Drive, ta
     if limit is some(most) { run_handler.calls.size < most }
   }
 
+  claim if limit is some(most) and most <= 0 { identical(self, old self) }
+
   // Only a move that's still pending starts, so one that was called off can't.
   claim before run_handler(relocation) {
     (old @backlog).waiting.get(relocation.reading.block)?.reading == relocation.reading
@@ -354,12 +359,13 @@ pub fn Queue.run_while_idle(edit self, limit: Int? = none) uses Clock, Drive, ta
   }
 
   // In those three claims, `began` is one reading of the clock.
-  claim Backlog.begin_run.calls.size == 1
+  claim Backlog.begin_run.calls.size <= 1
   claim before Backlog.begin_run(_, began) { last Clock.monotonic() returned now and now == began }
 
-  // Unless it's canceled, it only leaves a move that was due if the drive is busy. Even then, it
-  // only leaves an urgent one if there's no gap, or the gap hasn't passed.
+  // Unless it's canceled or at its limit, it only leaves a move that was due if the drive is busy.
+  // Even then, it only leaves an urgent one if there's no gap, or the gap hasn't passed.
   claim (tasks.Tasks.canceled returned true)
+    or (limit is some(most) and run_handler.calls.size >= most)
     or any Clock.monotonic() returned began {
       every _, relocation in @backlog.waiting {
         relocation.due > began
@@ -372,10 +378,14 @@ pub fn Queue.run_while_idle(edit self, limit: Int? = none) uses Clock, Drive, ta
   claim @backlog.has_lost_none_of(old @backlog)
   claim @backlog.has_as_many_as(old @backlog)
 
+  if limit is some(most) and most <= 0 { return }
+
   // A retry falls due after this time, so a failing move can't keep the call from returning.
   started = Clock.monotonic()
   @backlog.begin_run(started)
-  while @backlog.has_due() {
+  var attempts = 0
+  while limit != attempts and @backlog.has_due() {
+    invariant attempts == run_handler.calls.size and if limit is some(most) { attempts <= most }
     invariant @backlog.urgent.now == started
     invariant @has_latest_gap_and_turn(old self)
     invariant @backlog.has_lost_none_of(old @backlog)
@@ -397,7 +407,7 @@ pub fn Queue.run_while_idle(edit self, limit: Int? = none) uses Clock, Drive, ta
     is_busy = not Drive.is_idle()
     if is_busy and not @may_start_while_busy(Clock.monotonic()) { return }
     block = @backlog.next_turn(is_busy, @is_after_retry) else return
-    @attempt(block, is_busy)
+    if @attempt(block, is_busy) { attempts += 1 }
   }
 }
 
@@ -437,7 +447,8 @@ fn Queue.may_start_while_busy(self, now: MonotonicTime) -> Bool {
   now - began >= busy_gap.length
 }
 
-fn Queue.attempt(edit self, block: Block, is_busy: Bool) {
+// Returns whether the handler started, which it does unless the move is dropped.
+fn Queue.attempt(edit self, block: Block, is_busy: Bool) -> Bool {
   spec earlier = old @backlog
   spec tried = earlier.waiting[block]
 
@@ -445,7 +456,7 @@ fn Queue.attempt(edit self, block: Block, is_busy: Bool) {
 
   // It only starts the relocation that was stored for this block, and at most once.
   claim before run_handler(relocation) { identical(relocation, tried) }
-  claim run_handler.calls.size <= 1
+  claim run_handler.calls.size == if result { 1 } else { 0 }
   claim every run_handler(moved) returned _ {
     moved.reading.block == block
       and @backlog.moved_in.get(block) == moved.reading.generation
@@ -513,17 +524,23 @@ fn Queue.attempt(edit self, block: Block, is_busy: Bool) {
 
   // Nothing may wait between this check and the handler, or another task could erase the block.
   found = Drive.erase_generation(block)
-  if found != ticket.relocation.reading.generation { return @backlog.drop(ticket, found) }
+  if found != ticket.relocation.reading.generation {
+    @backlog.drop(ticket, found)
+    return false
+  }
+
   @is_after_retry = ticket.relocation.is_urgent_retry()
   run_handler(ticket.relocation) catch failure {
     // The delay and the gap count from now, so that a slow failure doesn't use them up.
     ended = Clock.monotonic()
     if is_busy { @gap_began = ended }
-    return @backlog.requeue(ticket, failure.reason, ended)
+    @backlog.requeue(ticket, failure.reason, ended)
+    return true
   }
 
   if is_busy { @gap_began = Clock.monotonic() }
   @backlog.complete(ticket)
+  true
 }
 
 spec fn Queue.is_gap_new(self) -> Bool { last Clock.monotonic() returned now and @gap_began == now }
