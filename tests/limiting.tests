@@ -1,11 +1,11 @@
 // A run with a limit hands the queue back between two attempts.
 
-import retirement { Block, BusyGap, Drive, MoveFailed, Queue, RetryPolicy }
+import retirement { Block, BusyGap, Drive, MoveFailed, Notice, Queue, Reading, RetryPolicy }
 import runs
 import tasks
 import ./fake_drive { FakeDrive, Flash, blocks, read_with_level, report }
 
-with Drive, Flash = FakeDrive {}
+with Drive, Flash = FakeDrive {}, Inbox = Mailbox {}
 
 fn new_queue() -> Queue { Queue(RetryPolicy(10ms, 1s)) }
 
@@ -101,4 +101,50 @@ test "an attempt on a busy drive counts toward the limit" {
     queue.run_while_idle(limit: 2)
     expect started_blocks() == [1, 2]
   })
+}
+
+port Inbox {
+  post(reading: Reading, notice: Notice)
+  take_readings() -> List<Reading>
+  take_notices() -> List<Notice>
+}
+
+shared type Mailbox { readings: List<Reading> = [], notices: List<Notice> = [] }
+
+Mailbox is Inbox {
+  fn post(edit self, reading: Reading, notice: Notice) {
+    @readings.push(reading)
+    @notices.push(notice)
+  }
+
+  fn take_readings(edit self) -> List<Reading> { replace(edit @readings, []) }
+  fn take_notices(edit self) -> List<Notice> { replace(edit @notices, []) }
+}
+
+// Runs 500 ordinary moves, in a loop like the README's.
+fn keep_house() {
+  runs.keeping(() => {
+    var queue = new_queue()
+    for block in 0..500 { report_slow_move(edit queue, block, 41) }
+    while queue.next_due() is not none {
+      for notice in Inbox.take_notices() { _ = queue.report_moved(notice) }
+      for reading in Inbox.take_readings() {
+        _ = queue.report(reading, () => copy_slowly(reading.block))
+      }
+
+      queue.run_while_idle(limit: 1)
+    }
+
+    expect queue.retried().is_empty() and blocks(queue.dropped()) == [1]
+  })
+}
+
+fn post_during_first_move() {
+  _ = tasks.sleep(2ms)
+  Inbox.post(read_with_level(499, 71), Notice { block: 1, generation: 0, note: "wear leveling" })
+}
+
+test "a reading and a notice from another task only wait for the handler that's running" {
+  _ = tasks.all(() => keep_house(), () => post_during_first_move())
+  expect Flash.copied[..3] == [0, 499, 2] and Flash.copied.size == 499
 }
