@@ -79,10 +79,13 @@ pub fn UrgentTurns.first_ready(self, is_retry: Bool) -> Rank? {
     }
   }
 
+  // The retries rank after all the others, so only the first retry can take a search.
+  first = try @ready.first()?.key
+  if first.is_retry == is_retry { return first }
+  if first.is_retry { return none }
   least = Int.min_value()
   lowest = Rank { is_retry, negated_count: least, due: MonotonicTime.distant_past(), block: least }
-  first = try @ready.iter().at_least(lowest).first()?.key
-  if first.is_retry == is_retry { first } else { none }
+  @ready.iter().at_least(lowest).first()?.key
 }
 
 // Returns the rank of the move that's due soonest.
