@@ -1,5 +1,5 @@
 # retirement
-A package for a flash controller's housekeeping loop. It moves data off blocks whose corrected-bit counts have climbed, before the errors become uncorrectable. You report each patrol read, with a handler that relocates the block. The queue keeps one move for each worrying block, runs it when the drive is idle, retries it after a growing delay, and drops it if the block was erased in the meantime. A critical block's move goes first, and can be let through on a busy drive. If the controller empties a block itself, a notice calls its move off.
+A package for a flash controller's housekeeping loop. It moves data off blocks whose corrected-bit counts have climbed, before the errors become uncorrectable. You report each patrol read, with a handler that relocates the block. The queue keeps one move for each worrying block, runs it when the drive is idle, retries it after a growing delay, and drops it if the block was erased in the meantime. A critical block's move goes first, or takes turns with the others once it has failed, and can be let through on a busy drive. If the controller empties a block itself, a notice calls its move off.
 
 ## Using it
 Add it with `stet add DIR flash/retirement`, and put `may use Clock, tasks` below its entry in your package.stet. Don't mark it `trusted`, or copy it into your own source: the compiler then holds your handlers to its claims, and refuses one that sleeps, reads the clock or asks `Drive`.
@@ -43,9 +43,10 @@ demo/main.stet has a whole loop, with handlers that change a simulated drive. Bu
 
 | Call | What it does |
 |-|-|
-| `report(reading, handler)` | Queues a move, or says why not: `healthy`, `outdated`, `already_pending`, `escalated` or `already_moved`. |
+| `report(reading, handler)` | Queues a move, or says why not: `healthy`, `outdated`, `already_pending`, `escalated` or `already_moved`. Whatever the answer, a reading of a rewritten block drops any move for its old data, so report healthy readings too. |
 | `report_moved(notice)` | Takes a notice that you've moved a block's data elsewhere. It answers `called_off` if that dropped a move, and otherwise `not_pending`. |
-| `run_while_idle()` | Runs the moves that are due, urgent ones first, until your task is canceled or the drive is busy. With a busy gap, it may start an urgent move even then. It lets other tasks run before each move. |
+| `run_while_idle()` | Runs the moves that are due, in the order given under "Urgent moves", until your task is canceled or the drive is busy. With a busy gap, it may start an urgent move even then. It lets other tasks run before each move. |
+| `run_while_idle(limit: n)` | Does the same, but returns as soon as n handlers have ended. |
 | `next_due()` | Says when the next move may run. That stays in the past while the drive is busy, so rest between runs, as the demo does. |
 | `next_busy_start()` | Says when an urgent move may next start on a busy drive. It's none without a busy gap or an urgent move. |
 | `pending()`, `retried()`, `dropped()`, `completed()` | List the moves. Each has `reason()`, `worst_count()` and `is_urgent()`, and prints as one line. |
@@ -54,7 +55,12 @@ demo/main.stet has a whole loop, with handlers that change a simulated drive. Bu
 ### Urgent moves
 Give a reading a `critical_level`. If its count is above both that and its threshold, its move is urgent. If the data already had an ordinary move, that one becomes urgent and the answer is `escalated`. It keeps its handler, its failures and its due time.
 
-Urgent moves that are due go first: by fewest failures, then highest worst count, then earliest due, then lowest block number. Give the queue a `BusyGap`, and they also start on a busy drive, with at least that long from the end of one such attempt to the start of the next. A gap of zero or less fails with `InvalidGap`.
+An urgent move that has failed, even before it became urgent, is an *urgent retry*. Urgent retries take turns with all the other moves, so new blocks can't strand one, and a bad block can't take every turn:
+- After an attempt at an urgent retry, another move goes next. After any other attempt, an urgent retry does. If that side has nothing that may start, the other side goes. The turn carries over between runs, idle or busy.
+- Urgent retries go by earliest due, then lowest block number.
+- Of the other moves, urgent ones go first: by highest worst count, then earliest due, then lowest block number. Ordinary ones follow by earliest due, then lowest block number. So a move that isn't an urgent retry can still wait for as long as new critical blocks keep coming.
+
+Give the queue a `BusyGap`, and urgent moves also start on a busy drive, with at least that long from the end of one such attempt to the start of the next. A gap of zero or less fails with `InvalidGap`.
 
 This is the program above, with `is_idle` returning false, `BusyGap` and `tasks` imported, and this inside `runs.keeping`:
 ```stet
@@ -99,29 +105,62 @@ block 9 dropped: moved elsewhere (garbage collection)
 ```
 The move is listed and taken like any other dropped move, and keeps its worst count, its urgency and its failures. Its `status` is `:called_off(note)`, where a move that was dropped for an erase has `:dropped(generation)`.
 
+### Keeping runs short
+A run has the queue to itself, so a critical reading, a notice or a retry that falls due has to wait for it to end. Give it a `limit`, and it returns as soon as that many handlers have ended, whether they succeeded or failed. Drops don't count. With a limit of zero or less, it does nothing.
+
+In this loop, a reading or a notice only waits for the handler that's running. `Inbox` is a port of your own, where your other tasks leave them. Call the function inside `runs.keeping`, with `Notice` and `tasks` imported:
+```stet
+port Inbox {
+  take_notices() -> List<Notice>
+  take_readings() -> List<Reading>
+}
+
+fn keep_house() {
+  var queue = Queue(RetryPolicy(first_delay: 10ms, ceiling: 1s))
+  while not tasks.is_canceled() {
+    for notice in Inbox.take_notices() { _ = queue.report_moved(notice) }
+    for reading in Inbox.take_readings() {
+      _ = queue.report(reading, () => relocate(reading.block))
+    }
+
+    queue.run_while_idle(limit: 1)
+    finished = queue.take_finished()
+    for move in finished { Console.print("{move}") }
+
+    // A run that can start nothing returns at once, so the loop would spin without a rest.
+    if finished.is_empty() { _ = tasks.sleep(1ms) }
+  }
+}
+```
+**Don't use a deadline to keep runs short.** A deadline or a cancel also cuts short the waits of the handler that's running. A good move then fails, is listed as retried and loses its place. A limit cuts none short.
+
 ### Your side
 Keep to these:
+- **Keep one queue for each drive.** A queue only knows its own moves, its own gap and what it has moved itself or been told of. Two queues for one drive can move the same block at once, and start urgent moves with no gap between them.
 - **Keep the queue inside `runs.keeping`,** since it holds your handlers. Provide `Drive`, and any port that a handler uses, around that call. A provider that handlers change has to be a `shared type`.
 - **A block's generation changes at every erase, and never repeats.** Read it before the block, so that a count is never paired with a later generation than its own.
 - **A handler has to guard its own block if it waits, or if the host runs on another core or in hardware.** The generation is checked just before the handler starts, and the host can erase or write the block after that. With a busy gap, the host may already be at work when an urgent move starts. So lock the block and check its generation again, or check again as you remap it.
-- **Give a notice between runs, once all of the block's data has moved.** A run has the queue to itself, so keep the notices that come up during one, and give them before the next. If another task can empty a block during a run, the handler has to check for that itself.
+- **Give a notice between runs, once all of the block's data has moved.** A run has the queue to itself, so keep the notices that come up during one, and give them before the next, as the loop above does. If another task can empty a block during a run, the handler has to check for that itself.
 - **Fail with `MoveFailed` to get a retry.** A handler's panic isn't caught, and the queue is lost with it. To get a retry instead, do the handler's work inside `tasks.isolated`.
 
-The queue is only in memory, so after a restart the next patrol fills it again, even with a block that was moved and hasn't been erased yet. Queuing, escalating, calling off or running a move takes logarithmic time, however many are backing off. A run also spends that once on each urgent move that has fallen due since the last run, before it starts any. A million moves, a third of them retried, took about a second and 430 MB.
+The queue is only in memory, so after a restart the next patrol fills it again, even with a block that was moved and hasn't been erased yet. Queuing, escalating, calling off or running a move takes logarithmic time, however many are backing off, and even in runs with a limit of 1. A run also spends that once on each urgent move that has fallen due since the last run, before it starts any. A million moves, a third of them retried, took about a second and 430 MB.
 
 ## What's proved
 Starting a move:
 - Before each handler starts, the drive is asked again, and has to say that the block is still in the generation that was recorded at scheduling. It also has to say that it's idle, unless the move is urgent and the queue has a busy gap.
 - At least the gap passes from the end of one attempt that began on a busy drive to the start of the next, whether it succeeded or failed. A drop, an attempt on an idle drive, a reading and a notice all leave the gap as it was.
 - Other tasks get a turn before each move, even if no handler waits. If the run's task has been canceled by then, the move doesn't start.
-- No move starts before it's due. Of those that were due when a run began, urgent ones run first, in the order given under "Urgent moves". Ordinary ones follow in the order in which they fell due, and then by block number.
-- A run gets to every move that was due when it began, unless its task is canceled or the drive says that it's busy. A busy drive only holds up an urgent move if the queue has no gap, or the gap hadn't passed when the run last read the clock.
+- No move starts before it's due. Those that were due when a run began start in the order given under "Urgent moves". No ordinary move starts ahead of an urgent one of those that has never failed.
+- Neither urgent retries nor the other moves get two attempts in a row while the other side has a move that may start, in one run or across several. An attempt counts as what its move was when it started. A drop, a reading and a notice all leave the turn as it was.
+- A run never starts more handlers than its limit, and doesn't wait again once that many have ended. With a limit of zero or less, it changes nothing.
+- A run gets to every move that was due when it began, unless its task is canceled, it has started as many handlers as its limit, or the drive says that it's busy. A busy drive only holds up an urgent move if the queue has no gap, or the gap hadn't passed when the run last read the clock.
 
 Readings:
 - A block never has two moves pending.
 - A block at or below its threshold is never queued, and nor is a reading whose generation isn't the drive's. Any other reading is queued, with its own handler, unless the same data is already pending or moved.
 - A new move is urgent exactly when its reading is critical. It inherits nothing from a move for the block's earlier data.
 - A later worrying reading of the same data raises the move's worst count, if it's higher, and makes the move urgent if it's critical. It changes nothing else. The answer is `escalated` exactly when an ordinary move became urgent.
+- Any reading from the generation that its block is in now drops the block's pending move from another generation, as erased. No other reading drops anything.
 - A move stays urgent, at the same level, until it finishes.
 - The queue remembers the generation in which each block's data was last moved, and neither queues the block nor starts its handler in that generation.
 
@@ -136,7 +175,7 @@ Notices:
 - Whichever the answer, the data is remembered as moved exactly when the drive says that the block is still in the notice's generation.
 
 Lists and times:
-- `pending()` lists each pending move once, in the order in which they'd run if all were due. `retried()`, `completed()` and `dropped()` have all the moves that belong there, and no others.
+- `pending()` lists each pending move once, due or not: the urgent ones that have never failed, then the urgent retries, then the ordinary ones, each in its order. `retried()`, `completed()` and `dropped()` have all the moves that belong there, and no others.
 - `next_due()` is the earliest time at which a pending move is due. `next_busy_start()` is the first time by which the gap has ended and an urgent move is due.
 
 ### Where the proofs stop
@@ -147,8 +186,9 @@ Lists and times:
 
 ## What's only tested
 Examples and a plain model check these:
-- A run tries each move at most once, and ends without waiting for the gap.
+- A run tries each move at most once, and ends without waiting for the gap. A limit cuts no handler short.
+- How long a move waits. Urgent retries that are due are all tried within twice as many runs that have room for a move, whatever comes after them. However many urgent retries keep failing, ordinary moves get every second idle spell, if no new critical blocks come.
 - `retried()`, `completed()` and `dropped()` are in order, and the first two list each move once.
 - The wording of `reason()`, and that a move prints as one line.
 
-A simulation runs the queue beside a host that erases blocks and keeps the drive busy, with a gap and without, and another runs it beside a garbage collector. Scripts run a million moves of each kind, and call off a million. They also compare the cost of a move with 100,000 urgent ones backing off and with none, and of a notice with 100,000 moves pending and with none. One limit is checked at run time: a move that failed 2^56 times would panic.
+A simulation runs the queue beside a host that erases blocks and keeps the drive busy, with a gap and without, and another runs it beside a garbage collector. Scripts run a million moves of each kind, run a million one at a time, and call off a million. They also compare the cost of a move with 100,000 urgent ones backing off and with none, and of a notice or a run with a limit of 1 with 100,000 moves pending and with none. One limit is checked at run time: a move that failed 2^56 times would panic.
