@@ -1,7 +1,7 @@
 # Notes
 
 ## Open questions about the spec
-None.
+- **Should an attempt on a busy drive use up an ordinary move's turn?** Today it does, since the turn carries over between runs, idle or busy. So one bad block can still take every idle spell. Say that block 0 reads 70 and always fails, at a ceiling of 1 s, and the drive is idle once a second, for one move. If a new critical block moves on the busy drive between each two spells, the turn is block 0's at every spell, and no ordinary move starts. A turn of its own for idle time would end that, but would break rule 11.
 
 ## Rules that must always hold
 1. A move never starts on a block that was erased after the move was scheduled.
