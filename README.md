@@ -58,7 +58,11 @@ Give a reading a `critical_level`. If its count is above both that and its thres
 An urgent move that has failed, even before it became urgent, is an *urgent retry*. Urgent retries take turns with all the other moves, so new blocks can't strand one, and a bad block can't take every turn:
 - After an attempt at an urgent retry, another move goes next. After any other attempt, an urgent retry does. If that side has nothing that may start, the other side goes. The turn carries over between runs, idle or busy.
 - Urgent retries go by earliest due, then lowest block number.
-- Of the other moves, urgent ones go first: by highest worst count, then earliest due, then lowest block number. Ordinary ones follow by earliest due, then lowest block number. So a move that isn't an urgent retry can still wait for as long as new critical blocks keep coming.
+- Of the other moves, urgent ones go first: by highest worst count, then earliest due, then lowest block number. Ordinary ones follow by earliest due, then lowest block number.
+
+A move that's due can still be kept waiting in these ways:
+- A move that isn't an urgent retry can wait for as long as new critical blocks keep coming.
+- There's one turn, idle or busy, so one bad block can take every idle spell. Say that each spell has room for one move, and that a new critical block moves on the busy drive between each two. That hands the turn back to the bad block every time, and no ordinary move starts.
 
 Give the queue a `BusyGap`, and urgent moves also start on a busy drive, with at least that long from the end of one such attempt to the start of the next. A gap of zero or less fails with `InvalidGap`.
 
