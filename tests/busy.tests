@@ -1,35 +1,26 @@
-import retirement { Block, BusyGap, Drive, Move, MoveFailed, Queue, RetryPolicy }
+import retirement { Block, Drive, Move, MoveFailed, Queue }
 import runs
 import tasks
-import ./fake_drive { FakeDrive, Flash, blocks, read_with_level, report }
+import ./fake_drive {
+  FakeDrive, Flash, blocks, copy_slowly, quick_queue, read_with_level, report, started_blocks,
+}
 
 with Drive, Flash = FakeDrive { is_busy: true }
-
-fn queue_with_gap(length: Duration = 100ms) -> Queue {
-  Queue(RetryPolicy(10ms, 1s), busy_gap: BusyGap(length))
-}
 
 fn run_at(edit queue: Queue, time: MonotonicTime) {
   _ = tasks.sleep(time - Clock.monotonic())
   queue.run_while_idle()
 }
 
-fn started_blocks() -> List<Block> { Flash.copy_out.calls.map(call => call.args.block) }
-
-fn copy_slowly(block: Block) {
-  _ = tasks.sleep(5ms)
-  Flash.copy_out(block)
-}
-
 fn report_slow_moves(edit queue: Queue) {
   for (block, bits) in [(1, 41), (2, 65), (3, 70)] {
-    _ = queue.report(read_with_level(block, bits), () => copy_slowly(block))
+    _ = queue.report(read_with_level(block, bits), () => copy_slowly(block, 5ms))
   }
 }
 
 test "a busy drive gets only urgent moves, with the gap from the end of one to the next" {
   runs.keeping(() => {
-    var queue = queue_with_gap()
+    var queue = quick_queue(gap: 100ms)
     zero = Clock.monotonic()
     report_slow_moves(edit queue)
     expect queue.next_busy_start() == zero
@@ -51,7 +42,7 @@ test "a busy drive gets only urgent moves, with the gap from the end of one to t
 
 test "without a gap, not even an urgent move starts on a busy drive" {
   runs.keeping(() => {
-    var queue = Queue(RetryPolicy(10ms, 1s))
+    var queue = quick_queue()
     report_slow_moves(edit queue)
     queue.run_while_idle()
     expect started_blocks().is_empty() and queue.next_busy_start() is none
@@ -65,7 +56,7 @@ fn always_fail(block: Block) {
 
 test "a block that keeps failing doesn't take every turn" {
   runs.keeping(() => {
-    var queue = queue_with_gap()
+    var queue = quick_queue(gap: 100ms)
     zero = Clock.monotonic()
     _ = queue.report(read_with_level(3, 70), () => always_fail(3))
     _ = report(edit queue, read_with_level(2, 65))
@@ -79,10 +70,10 @@ test "a block that keeps failing doesn't take every turn" {
 test "after a slow failure, the next busy start is the later of the gap's end and the retry" {
   runs.keeping(() => {
     (length, wait) = each((100ms, 100ms), (100_001us, 100_001us), (1ms, 10ms))
-    var queue = queue_with_gap(length)
+    var queue = quick_queue(gap: length)
     ended = Clock.monotonic() + 5ms
     Flash.set_failing(true)
-    _ = queue.report(read_with_level(3, 70), () => copy_slowly(3))
+    _ = queue.report(read_with_level(3, 70), () => copy_slowly(3, 5ms))
     queue.run_while_idle()
     expect queue.next_busy_start() == ended + wait
 
@@ -96,7 +87,7 @@ test "after a slow failure, the next busy start is the later of the gap's end an
 
 test "dropping an erased move doesn't use the gap" {
   runs.keeping(() => {
-    var queue = queue_with_gap()
+    var queue = quick_queue(gap: 100ms)
     for (block, bits) in [(3, 70), (2, 65)] { _ = report(edit queue, read_with_level(block, bits)) }
     Flash.erase(3)
     queue.run_while_idle()
@@ -111,7 +102,7 @@ test "dropping an erased move doesn't use the gap" {
 
 test "an attempt on an idle drive neither uses the gap nor resets it" {
   runs.keeping(() => {
-    var queue = queue_with_gap()
+    var queue = quick_queue(gap: 100ms)
     zero = Clock.monotonic()
     for block in [1, 2, 3] { _ = report(edit queue, read_with_level(block, 70)) }
     queue.run_while_idle()
@@ -128,9 +119,9 @@ test "an attempt on an idle drive neither uses the gap nor resets it" {
 
 test "one run starts another move on a busy drive if the gap passes during an idle one" {
   runs.keeping(() => {
-    var queue = queue_with_gap(5ms)
+    var queue = quick_queue(gap: 5ms)
     for block in 1..=4 {
-      _ = queue.report(read_with_level(block, 70), () => copy_slowly(block))
+      _ = queue.report(read_with_level(block, 70), () => copy_slowly(block, 5ms))
     }
 
     for is_idle in [false, true] { Drive.is_idle.answer_next(is_idle) }
@@ -141,7 +132,7 @@ test "one run starts another move on a busy drive if the gap passes during an id
 
 test "the shortest gap and the longest both let just one move through" {
   runs.keeping(() => {
-    var queue = queue_with_gap(each(1us, Duration.from_ms(Int.max_value())))
+    var queue = quick_queue(gap: each(1us, Duration.from_ms(Int.max_value())))
     for block in [1, 2] { _ = report(edit queue, read_with_level(block, 70)) }
     for _ in 0..2 { queue.run_while_idle() }
     expect started_blocks() == [1]
@@ -151,7 +142,7 @@ test "the shortest gap and the longest both let just one move through" {
 
 test "no urgent move starts after the caller's deadline" {
   runs.keeping(() => {
-    var queue = queue_with_gap()
+    var queue = quick_queue(gap: 100ms)
     _ = report(edit queue, read_with_level(1, 70))
     tasks.limit_waits(1ms, () => {
       _ = tasks.sleep(2ms)

@@ -1,21 +1,19 @@
-import retirement { Block, BusyGap, Drive, Generation, Move, Notice, Queue, RetryPolicy }
+import retirement { Block, Drive, Generation, Notice }
 import runs
 import tasks
-import ./fake_drive { FakeDrive, Flash, blocks, read_with_level, report }
+import ./fake_drive {
+  FakeDrive, Flash, blocks, quick_queue, read_with_level, report, started_blocks,
+}
 
 with Drive, Flash = FakeDrive { generations: Map.of([1, 2, 3, 4, 5, 7], block => (block, 1)) }
-
-fn queue_with_gap() -> Queue { Queue(RetryPolicy(10ms, 1s), busy_gap: BusyGap(100ms)) }
 
 fn notice(block: Block, generation: Generation = 1, note: Str = "garbage collection") -> Notice {
   Notice { block, generation, note }
 }
 
-fn started_blocks() -> List<Block> { Flash.copy_out.calls.map(call => call.args.block) }
-
 test "a notice drops its block's move at once, and the others still run" {
   runs.keeping(() => {
-    var queue = queue_with_gap()
+    var queue = quick_queue(gap: 100ms)
     for block in [1, 2, 3] { _ = report(edit queue, read_with_level(block, 45)) }
     expect queue.report_moved(notice(2)) == :called_off
     expect blocks(queue.pending()) == [1, 3]
@@ -30,7 +28,7 @@ test "a notice drops its block's move at once, and the others still run" {
 
 test "a move that's backing off is called off, and keeps its failures" {
   runs.keeping(() => {
-    var queue = queue_with_gap()
+    var queue = quick_queue(gap: 100ms)
     _ = report(edit queue, read_with_level(7, each(45, 70)))
     Flash.set_failing(true)
     Flash.set_reason("ECC")
@@ -51,7 +49,7 @@ test "a move that's backing off is called off, and keeps its failures" {
 
 test "calling off an urgent move on a busy drive neither uses the gap nor resets it" {
   runs.keeping(() => {
-    var queue = queue_with_gap()
+    var queue = quick_queue(gap: 100ms)
     zero = Clock.monotonic()
     Flash.set_idle(false)
     for (block, bits) in [(1, 70), (2, 65), (3, 62)] {
@@ -79,7 +77,7 @@ test "calling off an urgent move on a busy drive neither uses the gap nor resets
 
 test "a move that was called off keeps a count that rose, and its escalation" {
   runs.keeping(() => {
-    var queue = queue_with_gap()
+    var queue = quick_queue(gap: 100ms)
     for bits in [45, 71] { _ = report(edit queue, read_with_level(4, bits)) }
     _ = queue.report_moved(notice(4))
     expect queue.dropped() is [move] and move.is_urgent() and move.worst_count() == 71
@@ -88,7 +86,7 @@ test "a move that was called off keeps a count that rose, and its escalation" {
 
 test "only a pending move is called off, and only once" {
   runs.keeping(() => {
-    var queue = queue_with_gap()
+    var queue = quick_queue(gap: 100ms)
     _ = report(edit queue, read_with_level(4, 45))
     expect queue.report_moved(notice(5)) == :not_pending
     expect queue.report_moved(notice(4)) == :called_off
@@ -99,7 +97,7 @@ test "only a pending move is called off, and only once" {
 
 test "a notice for another generation leaves the block's move alone" {
   runs.keeping(() => {
-    var queue = queue_with_gap()
+    var queue = quick_queue(gap: 100ms)
     Drive.generations[4] = 2
     _ = report(edit queue, read_with_level(4, 45))
     before = queue.pending()
@@ -114,7 +112,7 @@ test "a notice for another generation leaves the block's move alone" {
 
 test "a move is called off even if its block has been erased, and the new data can be queued" {
   runs.keeping(() => {
-    var queue = queue_with_gap()
+    var queue = quick_queue(gap: 100ms)
     _ = report(edit queue, read_with_level(4, 45))
     Drive.generations[4] = 2
     expect queue.report_moved(notice(4)) == :called_off
@@ -125,7 +123,7 @@ test "a move is called off even if its block has been erased, and the new data c
 
 test "the status tells a move that was called off from one that was dropped for an erase" {
   runs.keeping(() => {
-    var queue = queue_with_gap()
+    var queue = quick_queue(gap: 100ms)
     for block in [1, 2] { _ = report(edit queue, read_with_level(block, 45)) }
     Drive.generations[1] = 2
     _ = queue.report_moved(notice(2))
@@ -140,7 +138,7 @@ test "the status tells a move that was called off from one that was dropped for 
 
 test "data that was moved elsewhere isn't queued, whether or not it had a move, until an erase" {
   runs.keeping(() => {
-    var queue = queue_with_gap()
+    var queue = quick_queue(gap: 100ms)
     if each(true, false) { _ = report(edit queue, read_with_level(4, 45)) }
     _ = queue.report_moved(notice(4))
     _ = queue.take_finished()
@@ -155,7 +153,7 @@ test "data that was moved elsewhere isn't queued, whether or not it had a move, 
 
 test "a late notice doesn't let newer data be moved twice" {
   runs.keeping(() => {
-    var queue = queue_with_gap()
+    var queue = quick_queue(gap: 100ms)
     Drive.generations[4] = 2
     _ = report(edit queue, read_with_level(4, 45))
     if each(true, false) { queue.run_while_idle() } else { _ = queue.report_moved(notice(4, 2)) }
@@ -166,7 +164,7 @@ test "a late notice doesn't let newer data be moved twice" {
 
 test "a notice for a block's new data can come before the one that calls off its old move" {
   runs.keeping(() => {
-    var queue = queue_with_gap()
+    var queue = quick_queue(gap: 100ms)
     _ = report(edit queue, read_with_level(4, 45))
     Drive.generations[4] = 2
     expect queue.report_moved(notice(4, 2)) == :not_pending and blocks(queue.pending()) == [4]
@@ -177,7 +175,7 @@ test "a notice for a block's new data can come before the one that calls off its
 
 test "a notice for a generation that the block hasn't reached doesn't keep its data from moving" {
   runs.keeping(() => {
-    var queue = queue_with_gap()
+    var queue = quick_queue(gap: 100ms)
     expect queue.report_moved(notice(4, 2)) == :not_pending
     Drive.generations[4] = 2
     expect report(edit queue, read_with_level(4, 45)) == :queued

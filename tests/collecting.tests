@@ -5,15 +5,14 @@ import retirement { Drive, Notice, Queue, Reading }
 import runs
 import sim
 import tasks
-import ./fake_drive { FakeDrive, Flash, blocks, new_queue, read_block }
+import ./fake_drive {
+  FakeDrive, Flash, blocks, copy_unreliably, expect_each_listed_once, is_about, new_queue,
+  read_block,
+}
 
-with Drive, Flash = FakeDrive {}, Notices = Mailbox {}
+with Drive, Flash = FakeDrive {}, Notices = NoticeBoard {}
 
 const block_count = 3
-
-fn is_about(notice: Notice, reading: Reading) -> Bool {
-  notice.block == reading.block and notice.generation == reading.generation
-}
 
 port Notices {
   post(notice: Notice)
@@ -21,9 +20,9 @@ port Notices {
   was_delivered(reading: Reading) -> Bool
 }
 
-shared type Mailbox { posted: List<Notice> = [], delivered: List<Notice> = [] }
+shared type NoticeBoard { posted: List<Notice> = [], delivered: List<Notice> = [] }
 
-Mailbox is Notices {
+NoticeBoard is Notices {
   fn post(edit self, notice: Notice) { @posted.push(notice) }
 
   fn deliver(edit self) -> List<Notice> {
@@ -46,11 +45,10 @@ fn collect_garbage() {
   }
 }
 
-fn relocate_slowly(reading: Reading) {
+fn check_and_copy(reading: Reading) {
   if Notices.was_delivered(reading) { panic("started on data that was moved elsewhere") }
   _ = tasks.sleep(1s)
-  Flash.set_failing(sim.should_fail("copy"))
-  Flash.copy_out(reading.block)
+  copy_unreliably(reading.block)
 }
 
 // Returns how many moves were called off.
@@ -71,7 +69,7 @@ fn keep_house() {
     for _ in 0..6 {
       for block in 0..block_count {
         reading = read_block(block)
-        if queue.report(reading, () => relocate_slowly(reading)) == :queued { queued.push(reading) }
+        if queue.report(reading, () => check_and_copy(reading)) == :queued { queued.push(reading) }
       }
 
       _ = tasks.sleep(1s)
@@ -79,9 +77,7 @@ fn keep_house() {
       queue.run_while_idle()
     }
 
-    listed = (queue.pending() + queue.completed() + queue.dropped()).map(move => move.reading)
-    expect listed.size == queued.size and Set.of(listed) == Set.of(queued)
-    expect Set.of(queued).size == queued.size
+    expect_each_listed_once(queue, queued)
     expect queue.dropped().count(move => move.status is :called_off(_)) == called_off
     expect Flash.copied == blocks(queue.completed())
   })

@@ -1,7 +1,10 @@
-import retirement { Drive, Move, Queue, Reading, RetryPolicy }
+import retirement { Drive, Move, Reading }
 import runs
 import tasks
-import ./fake_drive { FakeDrive, Flash, blocks, new_queue, read_block, read_with_level, report }
+import ./fake_drive {
+  FakeDrive, Flash, blocks, new_queue, quick_queue, read_block, read_with_level, report,
+  started_blocks, threshold,
+}
 
 with Drive, Flash = FakeDrive {}
 
@@ -62,7 +65,7 @@ test "a critical reading that's outdated, or of moved data, changes nothing" {
 
 test "an escalated move keeps its failures and waits out its delay, holding up nothing" {
   runs.keeping(() => {
-    var queue = Queue(RetryPolicy(10ms, 1s))
+    var queue = quick_queue()
     started = Clock.monotonic()
     _ = report(edit queue, read_with_level(7, 45))
     Flash.set_failing(true)
@@ -77,7 +80,7 @@ test "an escalated move keeps its failures and waits out its delay, holding up n
     queue.run_while_idle()
     _ = tasks.sleep(14ms)
     queue.run_while_idle()
-    expect Flash.copy_out.calls.map(call => call.args.block) == [7, 7, 8]
+    expect started_blocks() == [7, 7, 8]
 
     _ = tasks.sleep(1ms)
     Flash.set_failing(true)

@@ -1,8 +1,10 @@
 // A fake drive, and the helpers that the tests share.
 
 import retirement {
-  Block, Drive, Generation, Move, MoveFailed, Queue, Reading, RetryPolicy, Verdict,
+  Block, BusyGap, Drive, Generation, Move, MoveFailed, Notice, Queue, Reading, RetryPolicy, Verdict,
 }
+import sim
+import tasks
 
 pub const threshold = 40
 
@@ -47,11 +49,16 @@ pub FakeDrive is Flash {
 
 pub fn new_queue() -> Queue { Queue(RetryPolicy(1s, 5s)) }
 
+// Its first retry falls due well within a gap of 100 ms.
+pub fn quick_queue(gap: Duration? = none) -> Queue {
+  Queue(RetryPolicy(10ms, 1s), gap.map(length => BusyGap(length)))
+}
+
 pub fn read_block(block: Block, corrected_bits: Size = threshold + 1) -> Reading {
   Reading { block, generation: Drive.erase_generation(block), corrected_bits, threshold }
 }
 
-// Reads a block as the ticket's cases do, with a critical level of 60.
+// Reads a block with a critical level of 60, so that a count above that makes its move urgent.
 pub fn read_with_level(block: Block, corrected_bits: Size) -> Reading {
   Reading { ..read_block(block, corrected_bits), critical_level: 60 }
 }
@@ -60,4 +67,30 @@ pub fn report(edit queue: Queue, reading: Reading) -> Verdict {
   queue.report(reading, () => Flash.copy_out(reading.block))
 }
 
+// A handler that takes time, and fails if a deadline or a cancel cuts it short.
+pub fn copy_slowly(block: Block, duration: Duration) {
+  if tasks.sleep(duration) != :woke { fail MoveFailed { reason: "cut short" } }
+  Flash.copy_out(block)
+}
+
+// A handler's last step in a simulation, which decides whether it fails.
+pub fn copy_unreliably(block: Block) {
+  Flash.set_failing(sim.should_fail("copy"))
+  Flash.copy_out(block)
+}
+
 pub fn blocks(moves: [Move]) -> List<Block> { moves.map(move => move.reading.block) }
+
+// Lists the block of each attempt so far, whether it succeeded or failed.
+pub fn started_blocks() -> List<Block> { Flash.copy_out.calls.map(call => call.args.block) }
+
+pub fn is_about(notice: Notice, reading: Reading) -> Bool {
+  notice.block == reading.block and notice.generation == reading.generation
+}
+
+// No reading was queued twice, and each one's move is on exactly one list.
+pub fn expect_each_listed_once(queue: Queue, queued: [Reading]) {
+  listed = (queue.pending() + queue.completed() + queue.dropped()).map(move => move.reading)
+  expect listed.size == queued.size and Set.of(listed) == Set.of(queued)
+  expect Set.of(queued).size == queued.size
+}

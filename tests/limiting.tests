@@ -1,28 +1,21 @@
 // A run with a limit hands the queue back between two attempts.
 
-import retirement { Block, BusyGap, Drive, MoveFailed, Notice, Queue, Reading, RetryPolicy }
+import retirement { Block, Drive, Notice, Queue, Reading }
 import runs
 import tasks
-import ./fake_drive { FakeDrive, Flash, blocks, read_with_level, report }
+import ./fake_drive {
+  FakeDrive, Flash, blocks, copy_slowly, quick_queue, read_with_level, report, started_blocks,
+}
 
 with Drive, Flash = FakeDrive {}, Inbox = Mailbox {}
 
-fn new_queue() -> Queue { Queue(RetryPolicy(10ms, 1s)) }
-
-fn started_blocks() -> List<Block> { Flash.copy_out.calls.map(call => call.args.block) }
-
-fn copy_slowly(block: Block) {
-  if tasks.sleep(10ms) != :woke { fail MoveFailed { reason: "cut short" } }
-  Flash.copy_out(block)
-}
-
 fn report_slow_move(edit queue: Queue, block: Block, bits: Size) {
-  _ = queue.report(read_with_level(block, bits), () => copy_slowly(block))
+  _ = queue.report(read_with_level(block, bits), () => copy_slowly(block, 10ms))
 }
 
 test "a block that turns critical between two limited runs goes next" {
   runs.keeping(() => {
-    var queue = new_queue()
+    var queue = quick_queue()
     zero = Clock.monotonic()
     for (block, bits) in [(1, 41), (2, 41), (3, 41), (4, 45)] {
       report_slow_move(edit queue, block, bits)
@@ -43,7 +36,7 @@ test "a block that turns critical between two limited runs goes next" {
 
 test "a failure counts toward the limit, and a drop doesn't" {
   runs.keeping(() => {
-    var queue = new_queue()
+    var queue = quick_queue()
     for block in 1..=3 { _ = report(edit queue, read_with_level(block, 45)) }
     Flash.erase(1)
     Flash.set_failing(true)
@@ -55,7 +48,7 @@ test "a failure counts toward the limit, and a drop doesn't" {
 
 test "an urgent retry that falls due among limited runs doesn't wait for the ordinary moves" {
   runs.keeping(() => {
-    var queue = new_queue()
+    var queue = quick_queue()
     zero = Clock.monotonic()
     report_slow_move(edit queue, 0, 71)
     for block in 1..=500 { report_slow_move(edit queue, block, 41) }
@@ -70,7 +63,7 @@ test "an urgent retry that falls due among limited runs doesn't wait for the ord
 
 test "short runs cut no handler short, so no good move is listed as retried" {
   runs.keeping(() => {
-    var queue = new_queue()
+    var queue = quick_queue()
     for block in 0..100 { report_slow_move(edit queue, block, 70) }
     for run_count in 1..=50 {
       queue.run_while_idle(limit: 2)
@@ -81,7 +74,7 @@ test "short runs cut no handler short, so no good move is listed as retried" {
 
 test "a run that has reached its limit doesn't go on to ask the drive, or to drop a move" {
   runs.keeping(() => {
-    var queue = new_queue()
+    var queue = quick_queue()
     for block in [1, 2] { _ = report(edit queue, read_with_level(block, 45)) }
     Flash.erase(2)
     queue.run_while_idle(limit: 1)
@@ -95,7 +88,7 @@ test "a run that has reached its limit doesn't go on to ask the drive, or to dro
 
 test "an attempt on a busy drive counts toward the limit" {
   runs.keeping(() => {
-    var queue = Queue(RetryPolicy(10ms, 1s), BusyGap(100ms))
+    var queue = quick_queue(gap: 100ms)
     for block in 1..=3 { _ = report(edit queue, read_with_level(block, 70)) }
     Drive.is_idle.answer_next(false)
     queue.run_while_idle(limit: 2)
@@ -124,12 +117,12 @@ Mailbox is Inbox {
 // Runs 500 ordinary moves, in a loop like the README's.
 fn keep_house() {
   runs.keeping(() => {
-    var queue = new_queue()
+    var queue = quick_queue()
     for block in 0..500 { report_slow_move(edit queue, block, 41) }
     while queue.next_due() is not none {
       for notice in Inbox.take_notices() { _ = queue.report_moved(notice) }
       for reading in Inbox.take_readings() {
-        _ = queue.report(reading, () => copy_slowly(reading.block))
+        _ = queue.report(reading, () => copy_slowly(reading.block, 10ms))
       }
 
       queue.run_while_idle(limit: 1)

@@ -5,7 +5,7 @@ import retirement {
 }
 import runs
 import tasks
-import ./fake_drive { FakeDrive, Flash, read_block, report, threshold }
+import ./fake_drive { FakeDrive, Flash, is_about, read_block, report, started_blocks, threshold }
 
 with Drive, Flash = FakeDrive {}
 
@@ -67,10 +67,6 @@ fn Waiting.shown_as(self, take status: Status) -> Move {
 
 fn is_same_data(a: Reading, b: Reading) -> Bool {
   a.block == b.block and a.generation == b.generation
-}
-
-fn is_about(notice: Notice, reading: Reading) -> Bool {
-  notice.block == reading.block and notice.generation == reading.generation
 }
 
 fn Model.report(edit self, reading: Reading) -> Verdict {
@@ -229,8 +225,7 @@ test "the queue agrees with a plain model" (steps: List<Step>, gap_seconds: Seco
       expect queue.completed() == model.finished.filter(move => move.status == :completed)
       expect queue.dropped() == model.finished.filter(move => move.status != :completed)
       expect Flash.copied == model.moved.map(reading => reading.block)
-      expect Flash.copy_out.calls.map(call => call.args.block)
-        == model.attempts.map(move => move.reading.block)
+      expect started_blocks() == model.attempts.map(move => move.reading.block)
     }
   })
 }

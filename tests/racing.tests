@@ -4,7 +4,10 @@ import retirement { Block, BusyGap, Drive, Queue, Reading, RetryPolicy }
 import runs
 import sim
 import tasks
-import ./fake_drive { FakeDrive, Flash, blocks, new_queue, read_block, read_with_level, report }
+import ./fake_drive {
+  FakeDrive, Flash, blocks, copy_unreliably, expect_each_listed_once, new_queue, read_block,
+  read_with_level, report,
+}
 
 with Drive, Flash = FakeDrive {}, Attempts = AttemptLog {}
 
@@ -14,8 +17,7 @@ fn relocate_slowly(reading: Reading) {
   if Drive.erase_generation(reading.block) != reading.generation { panic("started on new data") }
   if not Drive.is_idle() { panic("started on a busy drive") }
   _ = tasks.sleep(1s)
-  Flash.set_failing(sim.should_fail("copy"))
-  Flash.copy_out(reading.block)
+  copy_unreliably(reading.block)
 }
 
 // Returns the readings that were queued.
@@ -40,10 +42,7 @@ fn keep_house() {
       _ = tasks.sleep(1s)
     }
 
-    // Whatever was queued is on exactly one list, and only the completed moves copied anything.
-    listed = (queue.pending() + queue.completed() + queue.dropped()).map(move => move.reading)
-    expect listed.size == queued.size and Set.of(listed) == Set.of(queued)
-    expect Set.of(queued).size == queued.size
+    expect_each_listed_once(queue, queued)
     expect Flash.copied == blocks(queue.completed())
   })
 }
@@ -85,8 +84,7 @@ fn relocate_and_note(reading: Reading) {
     Attempts.note(BusyAttempt { block: reading.block, began, ended: Clock.monotonic() })
   }
 
-  Flash.set_failing(sim.should_fail("copy"))
-  Flash.copy_out(reading.block)
+  copy_unreliably(reading.block)
 }
 
 // Every block but 0 is critical.

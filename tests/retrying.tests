@@ -1,7 +1,7 @@
 import retirement { Drive, Move, MoveFailed, Queue, Retry, RetryPolicy }
 import runs
 import tasks
-import ./fake_drive { FakeDrive, Flash, blocks, new_queue, read_block, report }
+import ./fake_drive { FakeDrive, Flash, blocks, copy_slowly, new_queue, read_block, report }
 
 with Drive, Flash = FakeDrive { is_failing: true }
 
@@ -100,16 +100,13 @@ test "slow failures get their full delay, and are each tried once in a run" {
   })
 }
 
-fn copy_unless_canceled() {
-  if tasks.sleep(1m) != :woke { fail MoveFailed { reason: "canceled" } }
-}
-
 test "a handler that's cut short by a deadline is retried like any other" {
   runs.keeping(() => {
     var queue = new_queue()
-    _ = queue.report(read_block(1), () => copy_unless_canceled())
+    Flash.set_failing(false)
+    _ = queue.report(read_block(1), () => copy_slowly(1, 1m))
     tasks.limit_waits(1s, () => queue.run_while_idle())
-    expect queue.pending()[0].retry == Retry { failures: 1, reason: "canceled", delay: 1s }
+    expect queue.pending()[0].retry == Retry { failures: 1, reason: "cut short", delay: 1s }
 
     _ = tasks.sleep(1s)
     queue.run_while_idle()

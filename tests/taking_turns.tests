@@ -1,17 +1,15 @@
 // Urgent retries take turns with all the other moves.
 
-import retirement { Block, BusyGap, Drive, MoveFailed, Notice, Queue, RetryPolicy }
+import retirement { Block, Drive, MoveFailed, Notice, Queue }
 import runs
 import tasks
-import ./fake_drive { FakeDrive, Flash, blocks, read_with_level, report }
+import ./fake_drive {
+  FakeDrive, Flash, blocks, quick_queue, read_with_level, report, started_blocks,
+}
 
 with Drive, Flash = FakeDrive {}
 
 const gap = 100ms
-
-fn new_queue(busy_gap: BusyGap? = none) -> Queue { Queue(RetryPolicy(10ms, 1s), busy_gap) }
-
-fn started_blocks() -> List<Block> { Flash.copy_out.calls.map(call => call.args.block) }
 
 fn run_failing(edit queue: Queue) {
   Flash.set_failing(true)
@@ -39,7 +37,7 @@ fn run_after(edit queue: Queue, rest: Duration, is_idle: Bool) {
 
 test "a critical block that has failed once is retried, though new ones keep coming" {
   runs.keeping(() => {
-    var queue = new_queue(BusyGap(gap))
+    var queue = quick_queue(gap)
     Flash.set_idle(false)
     _ = report(edit queue, read_with_level(0, 99))
     run_failing(edit queue)
@@ -55,7 +53,7 @@ test "a critical block that has failed once is retried, though new ones keep com
 
 test "a critical block that always fails leaves every second turn to the ordinary moves" {
   runs.keeping(() => {
-    var queue = new_queue()
+    var queue = quick_queue()
     report_for_one_spell(edit queue, 0, 70, is_bad: true)
     for block in 1..=3 { report_for_one_spell(edit queue, block, 59) }
     for _ in 0..8 { run_after(edit queue, 1s, is_idle: true) }
@@ -65,7 +63,7 @@ test "a critical block that always fails leaves every second turn to the ordinar
 
 test "urgent retries are listed after new urgent moves, and take turns by when they fell due" {
   runs.keeping(() => {
-    var queue = new_queue()
+    var queue = quick_queue()
     _ = report(edit queue, read_with_level(1, 65))
     run_failing(edit queue)
     _ = tasks.sleep(5ms)
@@ -85,7 +83,7 @@ test "urgent retries are listed after new urgent moves, and take turns by when t
 
 test "an ordinary move holds up no retry on a busy drive, and has the turn once it's idle" {
   runs.keeping(() => {
-    var queue = new_queue(BusyGap(gap))
+    var queue = quick_queue(gap)
     report_for_one_spell(edit queue, 0, 70, is_bad: true)
     _ = report(edit queue, read_with_level(1, 45))
     for rest in [0ms, gap, gap] { run_after(edit queue, rest, is_idle: false) }
@@ -98,7 +96,7 @@ test "an ordinary move holds up no retry on a busy drive, and has the turn once 
 
 test "a move that failed before it became urgent is an urgent retry, from its next attempt on" {
   runs.keeping(() => {
-    var queue = new_queue()
+    var queue = quick_queue()
     _ = report(edit queue, read_with_level(1, 45))
     for _ in 0..2 {
       run_failing(edit queue)
@@ -116,7 +114,7 @@ test "a move that failed before it became urgent is an urgent retry, from its ne
 
 test "a drop on either side, a reading and a notice all leave the turn as it was" {
   runs.keeping(() => {
-    var queue = new_queue()
+    var queue = quick_queue()
     for block in 1..=4 { _ = report(edit queue, read_with_level(block, 70)) }
     run_failing(edit queue)
     _ = tasks.sleep(1s)
@@ -144,7 +142,7 @@ test "whatever comes after them, urgent moves that have failed are all retried i
   newcomers: List<Newcomer>,
 ) {
   runs.keeping(() => {
-    var queue = new_queue(BusyGap(gap))
+    var queue = quick_queue(gap)
     for block, bits in counts { _ = report(edit queue, read_with_level(block, bits)) }
     run_failing(edit queue)
 
@@ -164,7 +162,7 @@ test "however many bad blocks there are, ordinary moves get every second idle sp
   has_gap: Bool,
 ) {
   runs.keeping(() => {
-    var queue = new_queue(if has_gap { BusyGap(gap) } else { none })
+    var queue = quick_queue(if has_gap { gap } else { none })
     for i, bits in bad_counts { report_for_one_spell(edit queue, -1 - i, bits, is_bad: true) }
     while queue.retried().size < bad_counts.size { run_after(edit queue, 0s, is_idle: true) }
     for block, bits in counts { report_for_one_spell(edit queue, block, bits) }
