@@ -1,16 +1,12 @@
-import retirement { Block, Drive, Move, MoveFailed, Queue }
+import retirement { Drive, Move, Queue }
 import runs
 import tasks
 import ./fake_drive {
-  FakeDrive, Flash, blocks, copy_slowly, quick_queue, read_with_level, report, started_blocks,
+  FakeDrive, Flash, blocks, copy_slowly, quick_queue, read_with_level, report, run_at,
+  started_blocks,
 }
 
 with Drive, Flash = FakeDrive { is_busy: true }
-
-fn run_at(edit queue: Queue, time: MonotonicTime) {
-  _ = tasks.sleep(time - Clock.monotonic())
-  queue.run_while_idle()
-}
 
 fn report_slow_moves(edit queue: Queue) {
   for (block, bits) in [(1, 41), (2, 65), (3, 70)] {
@@ -46,24 +42,6 @@ test "without a gap, not even an urgent move starts on a busy drive" {
     report_slow_moves(edit queue)
     queue.run_while_idle()
     expect started_blocks().is_empty() and queue.next_busy_start() is none
-  })
-}
-
-fn always_fail(block: Block) {
-  Flash.copy_out(block)
-  fail MoveFailed { reason: "ECC" }
-}
-
-test "a block that keeps failing doesn't take every turn" {
-  runs.keeping(() => {
-    var queue = quick_queue(gap: 100ms)
-    zero = Clock.monotonic()
-    _ = queue.report(read_with_level(3, 70), () => always_fail(3))
-    _ = report(edit queue, read_with_level(2, 65))
-    for runs_before, expected in [3, 3, 2, 3] {
-      run_at(edit queue, zero + runs_before * 100ms)
-      expect started_blocks()[runs_before..] == [expected]
-    }
   })
 }
 

@@ -5,7 +5,7 @@ import ./fake_drive {
   FakeDrive, Flash, blocks, quick_queue, read_with_level, report, started_blocks,
 }
 
-with Drive, Flash = FakeDrive { generations: Map.of([1, 2, 3, 4, 5, 7], block => (block, 1)) }
+with Drive, Flash = FakeDrive { first_generation: 1 }
 
 fn notice(block: Block, generation: Generation = 1, note: Str = "garbage collection") -> Notice {
   Notice { block, generation, note }

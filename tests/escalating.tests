@@ -1,4 +1,4 @@
-import retirement { Drive, Move, Reading }
+import retirement { Drive, Reading }
 import runs
 import tasks
 import ./fake_drive {
@@ -89,17 +89,5 @@ test "an escalated move keeps its failures and waits out its delay, holding up n
     move = queue.pending()[0]
     expect move.status == :pending(started + 70ms)
     expect move.reason().ends_with("; urgent (critical level 60); failed 3 times (last: ECC)")
-  })
-}
-
-test "a rewritten block's new move inherits neither urgency nor a worst count" {
-  runs.keeping(() => {
-    var queue = new_queue()
-    for bits in [45, 71] { _ = report(edit queue, read_with_level(7, bits)) }
-    Flash.erase(7)
-    reading = read_with_level(7, 42)
-    expect report(edit queue, reading) == :queued
-    expect queue.pending() == [Move { reading, status: :pending(Clock.monotonic()) }]
-    expect queue.dropped().map(move => (move.worst_count(), move.is_urgent())) == [(71, true)]
   })
 }

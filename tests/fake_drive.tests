@@ -18,6 +18,7 @@ pub port Flash {
 }
 
 pub shared type FakeDrive {
+  pub first_generation: Generation = 0,  // Of each block that isn't in `generations`.
   pub generations: Map<Block, Generation> = Map(),
   pub is_busy: Bool = false,
   pub is_failing: Bool = false,
@@ -26,14 +27,17 @@ pub shared type FakeDrive {
 }
 
 pub FakeDrive is Drive {
-  fn erase_generation(self, block: Block) -> Generation { @generations.get(block) else 0 }
+  fn erase_generation(self, block: Block) -> Generation {
+    @generations.get(block) else @first_generation
+  }
+
   fn is_idle(self) -> Bool { not @is_busy }
 }
 
 pub FakeDrive is Flash {
   // Generations go 0, 1, -1, 2, -2, since a drive only promises that they never repeat.
   fn erase(edit self, block: Block) {
-    current = @generations.get(block) else 0
+    current = @generations.get(block) else @first_generation
     @generations[block] = if current > 0 { -current } else { 1 - current }
   }
 
@@ -67,10 +71,21 @@ pub fn report(edit queue: Queue, reading: Reading) -> Verdict {
   queue.report(reading, () => Flash.copy_out(reading.block))
 }
 
+pub fn run_at(edit queue: Queue, time: MonotonicTime) {
+  _ = tasks.sleep(time - Clock.monotonic())
+  queue.run_while_idle()
+}
+
 // A handler that takes time, and fails if a deadline or a cancel cuts it short.
 pub fn copy_slowly(block: Block, duration: Duration) {
   if tasks.sleep(duration) != :woke { fail MoveFailed { reason: "cut short" } }
   Flash.copy_out(block)
+}
+
+// A handler that takes a minute, and then fails.
+pub fn fail_slowly() {
+  _ = tasks.sleep(1m)
+  fail MoveFailed { reason: "timed out" }
 }
 
 // A handler's last step in a simulation, which decides whether it fails.

@@ -1,7 +1,7 @@
 import retirement { Drive }
 import runs
 import tasks
-import ./fake_drive { FakeDrive, Flash, blocks, new_queue, read_with_level, report }
+import ./fake_drive { FakeDrive, Flash, blocks, new_queue, read_block, read_with_level, report }
 
 with Drive, Flash = FakeDrive {}
 
@@ -36,24 +36,6 @@ test "a rising count moves an urgent move up, and leaves an ordinary one in its 
   })
 }
 
-test "an urgent move that has failed is listed after those that haven't, but has the next turn" {
-  runs.keeping(() => {
-    var queue = new_queue()
-    _ = report(edit queue, read_with_level(1, 99))
-    Flash.set_failing(true)
-    queue.run_while_idle()
-    for (block, bits) in [(2, 41), (3, 61)] { _ = report(edit queue, read_with_level(block, bits)) }
-
-    // It's listed ahead of the ordinary move, though that one is due and it isn't.
-    expect blocks(queue.pending()) == [3, 1, 2] and queue.next_due() == Clock.monotonic()
-
-    _ = tasks.sleep(1s)
-    Flash.set_failing(false)
-    queue.run_while_idle()
-    expect Flash.copied == [1, 3, 2]
-  })
-}
-
 test "an urgent move that falls due during a run waits for the next one" {
   runs.keeping(() => {
     var queue = new_queue()
@@ -66,5 +48,15 @@ test "an urgent move that falls due during a run waits for the next one" {
     _ = report(edit queue, read_with_level(3, 41))
     queue.run_while_idle()
     expect blocks(queue.completed()) == [2, 3] and blocks(queue.pending()) == [1]
+  })
+}
+
+test "moves are listed oldest first, and then by block" {
+  runs.keeping(() => {
+    var queue = new_queue()
+    for block in [9, 5] { _ = report(edit queue, read_block(block)) }
+    _ = tasks.sleep(1s)
+    _ = report(edit queue, read_block(1))
+    expect blocks(queue.pending()) == [5, 9, 1]
   })
 }

@@ -68,13 +68,3 @@ test "a reading from any other generation isn't queued, and leaves a pending mov
     expect queue.pending() == before and queue.dropped().is_empty()
   })
 }
-
-test "moves are listed oldest first, and then by block" {
-  runs.keeping(() => {
-    var queue = new_queue()
-    for block in [9, 5] { _ = report(edit queue, read_block(block)) }
-    _ = tasks.sleep(1s)
-    _ = report(edit queue, read_block(1))
-    expect blocks(queue.pending()) == [5, 9, 1]
-  })
-}

@@ -1,7 +1,9 @@
-import retirement { Drive, Move, MoveFailed, Queue, Retry, RetryPolicy }
+import retirement { Drive, Move, Queue, Retry, RetryPolicy }
 import runs
 import tasks
-import ./fake_drive { FakeDrive, Flash, blocks, copy_slowly, new_queue, read_block, report }
+import ./fake_drive {
+  FakeDrive, Flash, blocks, copy_slowly, fail_slowly, new_queue, read_block, report,
+}
 
 with Drive, Flash = FakeDrive { is_failing: true }
 
@@ -84,11 +86,6 @@ test "a move shows the reason for its latest failure, even once it has finished"
   })
 }
 
-fn fail_slowly() {
-  _ = tasks.sleep(1m)
-  fail MoveFailed { reason: "timed out" }
-}
-
 test "slow failures get their full delay, and are each tried once in a run" {
   runs.keeping(() => {
     var queue = new_queue()
@@ -147,26 +144,5 @@ test "a block that's erased during a delay isn't retried" {
     queue.run_while_idle()
     expect Flash.copy_out.calls.size == 1 and queue.pending().is_empty()
     expect blocks(queue.dropped()) == [1] and queue.retried() == queue.dropped()
-  })
-}
-
-test "a bad reading of a rewritten block replaces the old move and its delay" {
-  runs.keeping(() => {
-    var queue = new_queue()
-    old_reading = read_block(1)
-    _ = queue.report(old_reading, () => fail_slowly())
-    queue.run_while_idle()
-
-    Flash.erase(1)
-    expect report(edit queue, read_block(1)) == :queued
-    expect queue.dropped().map(move => (move.reading, move.status)) == [(old_reading, :dropped(1))]
-
-    // Nor can the old reading, if it arrives again, push the new move out.
-    expect report(edit queue, old_reading) == :outdated
-    expect queue.pending() == [Move { reading: read_block(1), status: :pending(Clock.monotonic()) }]
-
-    Flash.set_failing(false)
-    queue.run_while_idle()
-    expect Flash.copied == [1]
   })
 }

@@ -1,12 +1,15 @@
 // A reading of a block's new data shows that the move for its old data has nothing left to copy.
 
-import retirement { Drive, Notice, Reading, Verdict }
+import retirement { Drive, Move, Notice, Reading, Verdict }
 import runs
-import ./fake_drive { FakeDrive, Flash, blocks, new_queue, read_with_level, report }
+import ./fake_drive {
+  FakeDrive, Flash, blocks, fail_slowly, new_queue, read_block, read_with_level, report,
+}
 
-with Drive, Flash = FakeDrive { is_busy: true, generations: Map.of([1, 2], block => (block, 1)) }
+with Drive, Flash = FakeDrive {}
 
-test "a rewritten block's move is dropped by a healthy or an already moved reading, with no run" {
+test "a rewritten block's move is dropped by a healthy or an already moved reading, with no run"
+    with Drive, Flash = FakeDrive { is_busy: true, first_generation: 1 } {
   runs.keeping(() => {
     var queue = new_queue()
     for block in [1, 2] {
@@ -29,7 +32,8 @@ test "a rewritten block's move is dropped by a healthy or an already moved readi
   })
 }
 
-test "a reading from neither the move's generation nor the block's drops nothing" {
+test "a reading from neither the move's generation nor the block's drops nothing"
+    with Drive, Flash = FakeDrive { is_busy: true, first_generation: 1 } {
   runs.keeping(() => {
     var queue = new_queue()
     _ = report(edit queue, read_with_level(1, 70))
@@ -38,5 +42,37 @@ test "a reading from neither the move's generation nor the block's drops nothing
     (bits, verdict) = each((0, Verdict.healthy), (99, Verdict.outdated))
     expect report(edit queue, Reading { ..read_with_level(1, bits), generation: 3 }) == verdict
     expect queue.pending() == before and queue.dropped().is_empty()
+  })
+}
+
+test "a bad reading of a rewritten block replaces the old move and its delay" {
+  runs.keeping(() => {
+    var queue = new_queue()
+    old_reading = read_block(1)
+    _ = queue.report(old_reading, () => fail_slowly())
+    queue.run_while_idle()
+
+    Flash.erase(1)
+    expect report(edit queue, read_block(1)) == :queued
+    expect queue.dropped().map(move => (move.reading, move.status)) == [(old_reading, :dropped(1))]
+
+    // Nor can the old reading, if it arrives again, push the new move out.
+    expect report(edit queue, old_reading) == :outdated
+    expect queue.pending() == [Move { reading: read_block(1), status: :pending(Clock.monotonic()) }]
+
+    queue.run_while_idle()
+    expect Flash.copied == [1]
+  })
+}
+
+test "a rewritten block's new move inherits neither urgency nor a worst count" {
+  runs.keeping(() => {
+    var queue = new_queue()
+    for bits in [45, 71] { _ = report(edit queue, read_with_level(7, bits)) }
+    Flash.erase(7)
+    reading = read_with_level(7, 42)
+    expect report(edit queue, reading) == :queued
+    expect queue.pending() == [Move { reading, status: :pending(Clock.monotonic()) }]
+    expect queue.dropped().map(move => (move.worst_count(), move.is_urgent())) == [(71, true)]
   })
 }

@@ -4,7 +4,7 @@ import retirement { Block, Drive, MoveFailed, Notice, Queue }
 import runs
 import tasks
 import ./fake_drive {
-  FakeDrive, Flash, blocks, quick_queue, read_with_level, report, started_blocks,
+  FakeDrive, Flash, blocks, new_queue, quick_queue, read_with_level, report, run_at, started_blocks,
 }
 
 with Drive, Flash = FakeDrive {}
@@ -58,6 +58,38 @@ test "a critical block that always fails leaves every second turn to the ordinar
     for block in 1..=3 { report_for_one_spell(edit queue, block, 59) }
     for _ in 0..8 { run_after(edit queue, 1s, is_idle: true) }
     expect started_blocks() == [0, 0, 1, 0, 2, 0, 3, 0]
+  })
+}
+
+test "a block that keeps failing doesn't take every turn on a busy drive" {
+  runs.keeping(() => {
+    var queue = quick_queue(gap)
+    zero = Clock.monotonic()
+    Flash.set_idle(false)
+    report_for_one_spell(edit queue, 3, 70, is_bad: true)
+    _ = report(edit queue, read_with_level(2, 65))
+    for runs_before, expected in [3, 3, 2, 3] {
+      run_at(edit queue, zero + runs_before * gap)
+      expect started_blocks()[runs_before..] == [expected]
+    }
+  })
+}
+
+test "an urgent move that has failed is listed after those that haven't, but has the next turn" {
+  runs.keeping(() => {
+    var queue = new_queue()
+    _ = report(edit queue, read_with_level(1, 99))
+    Flash.set_failing(true)
+    queue.run_while_idle()
+    for (block, bits) in [(2, 41), (3, 61)] { _ = report(edit queue, read_with_level(block, bits)) }
+
+    // It's listed ahead of the ordinary move, though that one is due and it isn't.
+    expect blocks(queue.pending()) == [3, 1, 2] and queue.next_due() == Clock.monotonic()
+
+    _ = tasks.sleep(1s)
+    Flash.set_failing(false)
+    queue.run_while_idle()
+    expect Flash.copied == [1, 3, 2]
   })
 }
 
