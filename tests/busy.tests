@@ -78,6 +78,25 @@ test "dropping an erased move doesn't use the gap" {
   })
 }
 
+test "an erased move isn't dropped during the gap, and its drop doesn't start another" {
+  runs.keeping(() => {
+    var queue = quick_queue(gap: 100ms)
+    zero = Clock.monotonic()
+    for block in [1, 2] { _ = report(edit queue, read_with_level(block, 70)) }
+    queue.run_while_idle()
+    Flash.erase(2)
+    run_at(edit queue, zero + 50ms)
+    expect started_blocks() == [1] and blocks(queue.pending()) == [2]
+
+    run_at(edit queue, zero + 100ms)
+    expect started_blocks() == [1] and blocks(queue.dropped()) == [2]
+
+    _ = report(edit queue, read_with_level(3, 70))
+    run_at(edit queue, zero + 100ms)
+    expect started_blocks() == [1, 3]
+  })
+}
+
 test "an attempt on an idle drive neither uses the gap nor resets it" {
   runs.keeping(() => {
     var queue = quick_queue(gap: 100ms)

@@ -1,6 +1,6 @@
 // A run with a limit hands the queue back between two attempts.
 
-import retirement { Block, Drive, Notice, Queue, Reading }
+import retirement { Block, Drive, MoveFailed, Notice, Queue, Reading }
 import runs
 import tasks
 import ./fake_drive {
@@ -93,6 +93,22 @@ test "an attempt on a busy drive counts toward the limit" {
     Drive.is_idle.answer_next(false)
     queue.run_while_idle(limit: 2)
     expect started_blocks() == [1, 2]
+  })
+}
+
+test "a limit counts a failure on a busy drive together with the attempts on an idle one" {
+  runs.keeping(() => {
+    var queue = quick_queue(gap: 100ms)
+    Flash.set_idle(false)
+    _ = queue.report(read_with_level(1, 70), () => {
+      Flash.set_idle(true)
+      Flash.copy_out(1)
+      fail MoveFailed { reason: "ECC" }
+    })
+
+    for block in [2, 3] { _ = report(edit queue, read_with_level(block, 70)) }
+    queue.run_while_idle(limit: 2)
+    expect started_blocks() == [1, 2] and blocks(queue.pending()) == [3, 1]
   })
 }
 

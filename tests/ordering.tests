@@ -1,7 +1,10 @@
 import retirement { Drive }
 import runs
 import tasks
-import ./fake_drive { FakeDrive, Flash, blocks, new_queue, read_block, read_with_level, report }
+import ./fake_drive {
+  FakeDrive, Flash, blocks, new_queue, quick_queue, read_block, read_with_level, report,
+  started_blocks,
+}
 
 with Drive, Flash = FakeDrive {}
 
@@ -58,5 +61,23 @@ test "moves are listed oldest first, and then by block" {
     _ = tasks.sleep(1s)
     _ = report(edit queue, read_block(1))
     expect blocks(queue.pending()) == [5, 9, 1]
+  })
+}
+
+test "urgent retries go by when they're due and then by block, whatever their counts" {
+  runs.keeping(() => {
+    var queue = quick_queue()
+    for (block, bits) in [(1, 65), (2, 70)] { _ = report(edit queue, read_with_level(block, bits)) }
+    Flash.set_failing(true)
+    queue.run_while_idle()
+    expect started_blocks() == [2, 1]
+
+    expect report(edit queue, read_with_level(2, 99)) == :already_pending
+    expect blocks(queue.pending()) == [1, 2]
+
+    Flash.set_failing(false)
+    _ = tasks.sleep(10ms)
+    queue.run_while_idle()
+    expect started_blocks() == [2, 1, 1, 2]
   })
 }

@@ -1,7 +1,9 @@
 import retirement { Drive, Move, Reading }
 import runs
 import tasks
-import ./fake_drive { FakeDrive, Flash, blocks, new_queue, read_block, report, threshold }
+import ./fake_drive {
+  FakeDrive, Flash, blocks, new_queue, quick_queue, read_block, read_with_level, report, threshold,
+}
 
 with Drive, Flash = FakeDrive {}
 
@@ -66,5 +68,18 @@ test "a reading from any other generation isn't queued, and leaves a pending mov
     before = queue.pending()
     expect report(edit queue, stray) == :outdated
     expect queue.pending() == before and queue.dropped().is_empty()
+  })
+}
+
+test "a healthy reading asks the drive nothing, with no move or with one for the same data"
+    with Drive, Flash = FakeDrive { first_generation: 1 } {
+  runs.keeping(() => {
+    var queue = quick_queue()
+    _ = report(edit queue, read_with_level(1, 45))
+    readings = [1, 2].map(block => read_with_level(block, 40))
+    asked_before = Drive.erase_generation.calls.size
+    for reading in readings { expect report(edit queue, reading) == :healthy }
+    expect Drive.erase_generation.calls.size == asked_before and Drive.is_idle never called
+    expect blocks(queue.pending()) == [1]
   })
 }

@@ -2,8 +2,10 @@
 
 import retirement { Drive, Move, Notice, Reading, Verdict }
 import runs
+import tasks
 import ./fake_drive {
-  FakeDrive, Flash, blocks, fail_slowly, new_queue, read_block, read_with_level, report,
+  FakeDrive, Flash, blocks, fail_slowly, new_queue, quick_queue, read_block, read_with_level,
+  report,
 }
 
 with Drive, Flash = FakeDrive {}
@@ -74,5 +76,34 @@ test "a rewritten block's new move inherits neither urgency nor a worst count" {
     expect report(edit queue, reading) == :queued
     expect queue.pending() == [Move { reading, status: :pending(Clock.monotonic()) }]
     expect queue.dropped().map(move => (move.worst_count(), move.is_urgent())) == [(71, true)]
+  })
+}
+
+test "a healthy reading drops an urgent retry that's backing off, and leaves nothing due"
+    with Drive, Flash = FakeDrive { first_generation: 1, is_failing: true, reason: "ECC" } {
+  runs.keeping(() => {
+    var queue = quick_queue(gap: 100ms)
+    _ = report(edit queue, read_with_level(1, 70))
+    queue.run_while_idle()
+
+    _ = tasks.sleep(5ms)
+    Drive.generations[1] = 2
+    expect report(edit queue, read_with_level(1, 0)) == :healthy
+    expect queue.next_due() is none and queue.next_busy_start() is none
+    expect queue.retried() == queue.dropped()
+    expect queue.dropped().map(move => move.reason())
+      == ["erased since it was queued (generation 1 to 2); failed 1 time (last: ECC)"]
+  })
+}
+
+test "a reading that drops one move and queues another asks the drive just once" {
+  runs.keeping(() => {
+    var queue = new_queue()
+    _ = report(edit queue, read_block(1))
+    Flash.erase(1)
+    reading = read_block(1)
+    asked_before = Drive.erase_generation.calls.size
+    expect report(edit queue, reading) == :queued and blocks(queue.dropped()) == [1]
+    expect Drive.erase_generation.calls.size == asked_before + 1
   })
 }

@@ -160,6 +160,49 @@ test "a drop on either side, a reading and a notice all leave the turn as it was
   })
 }
 
+test "there's one turn, so new critical blocks on a busy drive hand each idle spell to a bad one" {
+  runs.keeping(() => {
+    var queue = quick_queue(gap)
+    zero = Clock.monotonic()
+    report_for_one_spell(edit queue, 0, 70, is_bad: true)
+    _ = report(edit queue, read_with_level(1, 45))
+    for second in 0..=5 {
+      _ = tasks.sleep(zero + second * 1s - Clock.monotonic())
+      Flash.set_idle(true)
+      queue.run_while_idle(limit: 1)
+      if second < 3 {
+        _ = tasks.sleep(500ms)
+        Flash.set_idle(false)
+        _ = report(edit queue, read_with_level(second + 2, 61))
+        queue.run_while_idle(limit: 1)
+      }
+    }
+
+    expect started_blocks() == [0, 0, 2, 0, 3, 0, 4, 0, 1]
+  })
+}
+
+test "the turn outlasts a limited run, a notice and a reading that drops a move"
+    with Drive, Flash = FakeDrive { first_generation: 1 } {
+  runs.keeping(() => {
+    var queue = quick_queue()
+    for block in [1, 2] { _ = report(edit queue, read_with_level(block, 70)) }
+    run_failing(edit queue)
+    _ = tasks.sleep(10ms)
+    for block in 3..=5 { _ = report(edit queue, read_with_level(block, 45)) }
+    queue.run_while_idle(limit: 1)
+    expect started_blocks() == [1, 2, 1]
+
+    _ = queue.report_moved(Notice { block: 3, generation: 1, note: "wear leveling" })
+    Drive.generations[4] = 2
+    _ = report(edit queue, read_with_level(4, 0))
+    expect blocks(queue.take_finished()) == [1, 3, 4]
+
+    queue.run_while_idle()
+    expect started_blocks()[3..] == [5, 2]
+  })
+}
+
 // The next two tests don't say what the order is, only that nothing is left waiting without end.
 
 type Ordinary = Int where 41 <= it <= 60
