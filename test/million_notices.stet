@@ -1,29 +1,13 @@
 // A notice costs about the same beside 100,000 pending moves as beside none. Then a million moves,
 // half of them urgent and a third backing off, are all called off.
 
-import retirement { Block, Drive, Generation, MoveFailed, Notice, Queue, Reading, RetryPolicy }
+import retirement { Block, Drive, Notice, Queue, RetryPolicy }
 import runs
+import ./scaffold { Flash, IdleDrive, largest_size, measure, report, run_failing, time_rounds }
 
-const backlog_size = 100_000
-const round_count = 100_000
-const largest_size = 1_000_000
-
-// A search through the backlog would be thousands of times slower, so this leaves room for noise.
-const allowed_slowdown = 20
-
-type IdleDrive {}
-
-IdleDrive is Drive {
-  fn erase_generation(self, _block: Block) -> Generation { 0 }
-  fn is_idle(self) -> Bool { true }
-}
-
-fn always_fail() { fail MoveFailed { reason: "ECC" } }
-
-fn report(edit queue: Queue, block: Block) {
-  corrected_bits: Size = if block % 2 == 0 { 45 } else { 70 }
-  reading = Reading { block, generation: 0, corrected_bits, threshold: 40, critical_level: 60 }
-  if queue.report(reading, () => always_fail()) != :queued { panic("a block wasn't queued") }
+// The odd blocks are urgent.
+fn count_of(block: Block) -> Size {
+  if block % 2 == 0 { 45 } else { 70 }
 }
 
 fn call_off(edit queue: Queue, block: Block) {
@@ -35,22 +19,19 @@ fn call_off(edit queue: Queue, block: Block) {
 // Queues the blocks below `size`, and leaves the first third of them backing off.
 fn queue_of(size: Size) -> Queue {
   var queue = Queue(RetryPolicy(1h, 1h))
-  for block in 0..size / 3 { report(edit queue, block) }
-  queue.run_while_idle()
-  for block in size / 3..size { report(edit queue, block) }
+  for block in 0..size / 3 { report(edit queue, block, count_of(block)) }
+  run_failing(edit queue)
+  for block in size / 3..size { report(edit queue, block, count_of(block)) }
   queue
 }
 
 // Each round queues a move and calls off the oldest, so the backlog stays the same size.
-fn time_rounds(size: Size) -> Duration {
+fn time_beside(size: Size) -> Duration {
   var queue = queue_of(size)
-  started = Clock.monotonic()
-  for round in 0..round_count {
-    report(edit queue, size + round)
+  time_rounds(round => {
+    report(edit queue, size + round, count_of(size + round))
     call_off(edit queue, round)
-  }
-
-  Clock.monotonic() - started
+  })
 }
 
 fn calls_off_a_million() -> Bool {
@@ -63,12 +44,7 @@ fn calls_off_a_million() -> Bool {
 }
 
 fn main() -> u8 {
-  with Drive = IdleDrive {} {
-    runs.keeping(() => {
-      alone = time_rounds(0)
-      crowded = time_rounds(backlog_size)
-      Console.print("{round_count} rounds: {alone} alone, {crowded} beside the backlog")
-      if crowded <= alone * allowed_slowdown and calls_off_a_million() { 0 } else { 1 }
-    })
+  with Drive, Flash = IdleDrive {} {
+    runs.keeping(() => measure(time_beside, calls_off_a_million))
   }
 }
