@@ -160,22 +160,14 @@ pub fn Queue.report(edit self, reading: Reading, take relocate: Handler) -> Verd
   claim @backlog.has_lost_none_of(old @backlog)
   claim @backlog.only_changed(reading.block, old @backlog)
 
-  scheduled_in = @backlog.waiting.get(reading.block)?.reading.generation
-  has_other_move = scheduled_in is some(generation) and generation != reading.generation
+  known = @drop_move_for_old_data(reading)
 
-  // Most readings end here, without a call to the drive.
-  if not reading.is_worrying() and not has_other_move { return :healthy }
-
-  is_current = Drive.erase_generation(reading.block) == reading.generation
-  if is_current and has_other_move {
-    stale = @backlog.dequeue(reading.block)
-    @backlog.drop(stale, reading.generation)
-  }
-
+  // Then answer. Most readings are healthy, and end here without a call to the drive.
   if not reading.is_worrying() { return :healthy }
-  if not is_current { return :outdated }
-  if @backlog.moved_in.get(reading.block) == reading.generation { return :already_moved }
-  if scheduled_in == reading.generation {
+  generation = known.generation else Drive.erase_generation(reading.block)
+  if generation != reading.generation { return :outdated }
+  if @backlog.moved_in.get(reading.block) == generation { return :already_moved }
+  if known.is_pending {
     return if @backlog.update(reading) { :escalated } else { :already_pending }
   }
 
@@ -188,6 +180,26 @@ pub fn Queue.report(edit self, reading: Reading, take relocate: Handler) -> Verd
   })
 
   :queued
+}
+
+// What a reading's first step found out, so that its answer needn't search or ask again.
+data Known {
+  is_pending: Bool = false,        // Whether the data that was read has a move.
+  generation: Generation? = none,  // The one that the block is in now, if the drive was asked.
+}
+
+// Drops the block's move if it's for other data, and the reading is of what the block holds now.
+fn Queue.drop_move_for_old_data(edit self, reading: Reading) -> Known {
+  scheduled_in = @backlog.waiting.get(reading.block)?.reading.generation else return Known {}
+  if scheduled_in == reading.generation { return Known { is_pending: true } }
+
+  generation = Drive.erase_generation(reading.block)
+  if generation == reading.generation {
+    ticket = @backlog.dequeue(reading.block)
+    @backlog.drop(ticket, generation)
+  }
+
+  Known { generation }
 }
 
 // Takes the controller's notice that it has moved a block's data, and drops any move for that data.
