@@ -8,7 +8,7 @@ must only panic explicitly
 
 import tasks
 import ./backlog { Backlog, Relocation }
-import ./gap
+import ./gap { GapTimer }
 import ./handlers { SealedHandler }
 import ./moves
 import ./retry
@@ -61,17 +61,16 @@ claim never uses Backlog.take_finished except [Queue.take_finished]
 // It's unique because a copy would run each relocation a second time.
 pub unique type Queue {
   backlog: Backlog,
-  busy_gap: BusyGap?,
-  gap_began: MonotonicTime? = none,  // The end of the last attempt that began on a busy drive.
-  is_after_retry: Bool = false,      // Whether the last attempt was at an urgent retry.
+  gap_timer: GapTimer,
+  is_after_retry: Bool = false,  // Whether the last attempt was at an urgent retry.
 }
   claim every pub method {
-    @backlog.policy == (old @backlog).policy and @busy_gap == old @busy_gap
+    @backlog.policy == (old @backlog).policy and @gap_timer.gap == (old @gap_timer).gap
   }
 
   // Only a run changes the start of the gap, or whose turn it is.
   claim every pub method except [run_while_idle] {
-    @gap_began == old @gap_began and @is_after_retry == old @is_after_retry
+    @gap_timer == old @gap_timer and @is_after_retry == old @is_after_retry
   }
 
   // Only a run or a notice changes the record of what has been moved.
@@ -83,9 +82,9 @@ pub unique type Queue {
 pub fn Queue.new(policy: RetryPolicy, busy_gap: BusyGap? = none) -> Queue {
   claim result.backlog.policy == policy and result.backlog.waiting.is_empty()
   claim result.backlog.finished.is_empty() and result.backlog.moved_in.is_empty()
-  claim result.busy_gap == busy_gap and result.gap_began is none
+  claim result.gap_timer.gap == busy_gap and result.gap_timer.since is none
 
-  Queue { backlog: Backlog(policy), busy_gap }
+  Queue { backlog: Backlog(policy), gap_timer: GapTimer(busy_gap) }
 }
 
 // Takes the result of a patrol read. If the block needs moving, `relocate` is kept until its turn.
@@ -273,7 +272,8 @@ pub fn Queue.run_while_idle(edit self, limit: Int? = none) uses Clock, Drive, ta
 
   // Only an urgent move starts on a busy drive, and only once the gap has passed.
   claim before run_handler(relocation) {
-    last Drive.is_idle() returned true or (relocation.is_urgent() and old @busy_gap is not none)
+    last Drive.is_idle() returned true
+      or (relocation.is_urgent() and (old @gap_timer).gap is not none)
   }
 
   claim before Queue.attempt(_, _, is_busy) {
@@ -282,7 +282,7 @@ pub fn Queue.run_while_idle(edit self, limit: Int? = none) uses Clock, Drive, ta
 
   claim before Queue.attempt(queue, _, is_busy) {
     if is_busy {
-      last Clock.monotonic() returned now and queue.is_past_gap(now)
+      last Clock.monotonic() returned now and queue.gap_timer.is_past_gap(now)
     }
   }
 
@@ -383,7 +383,7 @@ pub fn Queue.run_while_idle(edit self, limit: Int? = none) uses Clock, Drive, ta
         relocation.due > began
           or (last Drive.is_idle() returned false
             and last Clock.monotonic() returned now
-            and not (relocation.is_urgent() and @is_past_gap(now)))
+            and not (relocation.is_urgent() and @gap_timer.is_past_gap(now)))
       }
     }
 
@@ -417,26 +417,21 @@ pub fn Queue.run_while_idle(edit self, limit: Int? = none) uses Clock, Drive, ta
     let_others_run()
     if tasks.is_canceled() { return }
     is_busy = not Drive.is_idle()
-    if is_busy and not @may_start_while_busy(Clock.monotonic()) { return }
+    if is_busy and not @gap_timer.has_passed(Clock.monotonic()) { return }
     block = @backlog.next_turn(is_busy, @is_after_retry) else return
     if @attempt(block, is_busy) { attempts += 1 }
   }
 }
 
-// Whether the queue has a gap, and all of it has passed since the last attempt on a busy drive.
-spec fn Queue.is_past_gap(self, now: MonotonicTime) -> Bool {
-  @busy_gap is some(busy_gap) and if @gap_began is some(began) { now - began >= busy_gap.length }
-}
-
 // Whether the gap and the turn are as the last attempt left them, or as in `earlier` if none did.
 spec fn Queue.has_latest_gap_and_turn(self, earlier: Queue) -> Bool {
-  @busy_gap == earlier.busy_gap
+  @gap_timer.gap == earlier.gap_timer.gap
     and ((Queue.attempt never called and @has_gap_and_turn_of(earlier))
       or (last Queue.attempt(queue, _, _) returned _ and @has_gap_and_turn_of(queue)))
 }
 
 spec fn Queue.has_gap_and_turn_of(self, other: Queue) -> Bool {
-  @gap_began == other.gap_began and @is_after_retry == other.is_after_retry
+  @gap_timer == other.gap_timer and @is_after_retry == other.is_after_retry
 }
 
 // Whether each waiting relocation is as it was in `earlier`, or as an attempt at it left it.
@@ -452,12 +447,6 @@ spec fn only_attempts_changed(backlog: Backlog, earlier: Backlog) -> Bool {
 // Tasks only switch at a wait, and a handler may have none. Without this, the host's task couldn't
 // make the drive busy, and no cancel could arrive, until the queue was empty.
 fn let_others_run() { _ = tasks.sleep(0s) }
-
-fn Queue.may_start_while_busy(self, now: MonotonicTime) -> Bool {
-  busy_gap = @busy_gap else return false
-  began = @gap_began else return true
-  now - began >= busy_gap.length
-}
 
 // Returns whether the handler started, which it does unless the move is dropped.
 fn Queue.attempt(edit self, block: Block, is_busy: Bool) -> Bool {
@@ -510,7 +499,7 @@ fn Queue.attempt(edit self, block: Block, is_busy: Bool) -> Bool {
     after run_handler(_) failed _ { @is_gap_new() }
   }
 
-  claim (is_busy and run_handler called) or @gap_began == old @gap_began
+  claim (is_busy and run_handler called) or @gap_timer == old @gap_timer
 
   // An attempt counts as what its move was when it started, and a drop doesn't count.
   claim if run_handler called {
@@ -527,7 +516,7 @@ fn Queue.attempt(edit self, block: Block, is_busy: Bool) -> Bool {
     other == block or @backlog.moved_in.get(other) == earlier.moved_in.get(other)
   }
 
-  claim @backlog.urgent.now == earlier.urgent.now and @busy_gap == old @busy_gap
+  claim @backlog.urgent.now == earlier.urgent.now and @gap_timer.gap == (old @gap_timer).gap
   claim @backlog.only_changed(block, old @backlog)
   claim @backlog.has_lost_none_of(old @backlog)
   claim @backlog.has_as_many_as(old @backlog)
@@ -545,17 +534,19 @@ fn Queue.attempt(edit self, block: Block, is_busy: Bool) -> Bool {
   run_handler(ticket.relocation) catch failure {
     // The delay and the gap count from now, so that a slow failure doesn't use them up.
     ended = Clock.monotonic()
-    if is_busy { @gap_began = ended }
+    if is_busy { @gap_timer.restart(ended) }
     @backlog.requeue(ticket, failure.reason, ended)
     return true
   }
 
-  if is_busy { @gap_began = Clock.monotonic() }
+  if is_busy { @gap_timer.restart(Clock.monotonic()) }
   @backlog.complete(ticket)
   true
 }
 
-spec fn Queue.is_gap_new(self) -> Bool { last Clock.monotonic() returned now and @gap_began == now }
+spec fn Queue.is_gap_new(self) -> Bool {
+  last Clock.monotonic() returned now and @gap_timer.since == now
+}
 
 fn run_handler(relocation: Relocation) {
   claim before SealedHandler.run(handler) { identical(handler, relocation.handler) }
@@ -587,23 +578,23 @@ pub fn Queue.next_due(self) -> MonotonicTime? {
 // the queue has no busy gap, or no urgent move.
 pub fn Queue.next_busy_start(self) -> MonotonicTime? {
   claim (result is none)
-    == (@busy_gap is none or every _, relocation in @backlog.waiting { not relocation.is_urgent() })
+    == (@gap_timer.gap is none
+      or every _, relocation in @backlog.waiting { not relocation.is_urgent() })
 
   // It's the first time by which the gap has ended and an urgent move is due.
   claim every time: MonotonicTime {
-    if result is some(start) and @busy_gap is some(busy_gap) {
+    if result is some(start) and @gap_timer.gap is some(busy_gap) {
       (start <= time)
-        == ((if @gap_began is some(began) { began + busy_gap.length <= time })
+        == ((if @gap_timer.since is some(since) { since + busy_gap.length <= time })
           and any _, relocation in @backlog.waiting {
             relocation.is_urgent() and relocation.due <= time
           })
     }
   }
 
-  busy_gap = try @busy_gap
+  gap_end = try @gap_timer.end()
   due = try @backlog.urgent.soonest()?.due
-  began = @gap_began else return due
-  max(due, began + busy_gap.length)
+  max(due, gap_end)
 }
 
 // Lists the moves that have yet to finish, due or not: the urgent ones that have never failed, then
