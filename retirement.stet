@@ -7,10 +7,11 @@ pub module
 must only panic explicitly
 
 import tasks
-import ./backlog { Backlog, Relocation }
+import ./backlog { Backlog }
 import ./gap { GapTimer }
 import ./handlers { SealedHandler }
 import ./moves
+import ./relocation { Relocation }
 import ./retry
 
 pub type Block = moves.Block
