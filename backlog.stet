@@ -1,10 +1,9 @@
 // The queue's state, and the only code that can change it. It doesn't touch the drive or the clock.
 
-import sorted
 import ./moves { Block, Generation, Move, Reading, Retry }
+import ./order { Order }
 import ./relocation { Relocation }
 import ./retry { RetryPolicy }
-import ./urgent { Rank, UrgentTurns }
 
 // A relocation that has left the queue. The only way to be rid of it is to hand it back to the
 // backlog with its outcome, so no code path can lose one.
@@ -13,8 +12,7 @@ pub unique type Ticket { pub readonly relocation: Relocation } must finish
 pub type Backlog {
   pub readonly policy: RetryPolicy,
   pub readonly waiting: Map<Block, Relocation> = Map(),
-  ordinary: sorted.SortedMap<(MonotonicTime, Block), ()> = sorted.SortedMap.new(),
-  pub readonly urgent: UrgentTurns = UrgentTurns(),
+  pub readonly order: Order = Order(),
   pub readonly finished: List<Move> = [],
   pub readonly moved_in: Map<Block, Generation> = Map(),  // Of each block's last data to be moved.
 }
@@ -39,29 +37,7 @@ pub type Backlog {
     if relocation.retry is some(retry) { @policy.first_delay <= retry.delay <= @policy.ceiling }
   }
 
-  // Each relocation has exactly one turn, among those of its own kind.
-  claim @ordinary.is_valid()
-  claim every block, relocation in @waiting {
-    if relocation.is_urgent() {
-      @urgent.has(relocation.rank())
-    } else {
-      @ordinary.has((relocation.due, block))
-    }
-  }
-
-  claim every turn in @ordinary.entries() {
-    @waiting.get(turn.key.1) is some(relocation)
-      and not relocation.is_urgent()
-      and relocation.due == turn.key.0
-  }
-
-  claim every rank: Rank {
-    if @urgent.has(rank) {
-      @waiting.get(rank.block) is some(relocation)
-        and relocation.is_urgent()
-        and relocation.rank() == rank
-    }
-  }
+  claim @order.is_index_of(@waiting)
 
   claim every pub method { @policy == old @policy }
   claim every pub method except [complete, mark_moved] { identical(@moved_in, old @moved_in) }
@@ -77,12 +53,7 @@ pub fn Backlog.enqueue(edit self, take relocation: Relocation) {
   }
 
   block = relocation.reading.block
-  if relocation.is_urgent() {
-    @urgent.add(relocation.rank())
-  } else {
-    _ = @ordinary.put((relocation.due, block), ())
-  }
-
+  @order.add(relocation)
   @waiting[block] = relocation
 }
 
@@ -124,81 +95,39 @@ pub spec fn Backlog.only_changed(self, block: Block, earlier: Backlog) -> Bool {
   }
 }
 
-// Whether `block` may start, is the first of its side that may, and doesn't take the other's turn.
-pub spec fn Backlog.is_next(
-  self,
-  block: Block,
-  began: MonotonicTime,
-  is_busy: Bool,
-  is_after_retry: Bool,
-) -> Bool {
-  @waiting.get(block) is some(next)
-    and next.may_start(began, is_busy)
-    and every other, relocation in @waiting {
-      if other != block and relocation.may_start(began, is_busy) {
-        if next.is_urgent_retry() == relocation.is_urgent_retry() {
-          next.goes_before(relocation)
-        } else {
-          next.is_urgent_retry() != is_after_retry
-        }
-      }
-    }
-}
-
-// Sets the time by which a relocation has to be due to get a turn.
-pub fn Backlog.begin_run(edit self, now: MonotonicTime) {
-  claim @urgent.now == now
+// Sets the time by which a relocation has to be due to be ready.
+pub fn Backlog.begin_run(edit self, run_began: MonotonicTime) {
+  claim @order.run_began == run_began and @order.turn == (old @order).turn
   claim identical(@waiting, old @waiting) and identical(@finished, old @finished)
 
-  @urgent.set_time(now)
+  @order.begin_run(run_began)
 }
 
 // Whether any relocation is left of those that were due when the run began.
-pub fn Backlog.has_due(self) -> Bool {
-  claim result == any _, relocation in @waiting { relocation.due <= @urgent.now }
+pub fn Backlog.has_ready(self) -> Bool {
+  claim result == any _, relocation in @waiting { relocation.due <= @order.run_began }
 
-  @next_due() is some(due) and due <= @urgent.now
+  @next(is_busy: false) is not none
 }
 
-// Returns the block whose relocation runs next, of those that were due when the run began. Urgent
-// retries take turns with all the others, and a side with nothing that may start gives up its turn.
-pub fn Backlog.next_turn(self, is_busy: Bool, is_after_retry: Bool) -> Block? {
+// Returns the block whose relocation goes next, or none if none may start.
+pub fn Backlog.next(self, is_busy: Bool) -> Block? {
   claim if result is some(block) {
-    @is_next(block, @urgent.now, is_busy, is_after_retry)
+    @order.is_next(@waiting, block, is_busy)
   } else {
-    every _, relocation in @waiting { not relocation.may_start(@urgent.now, is_busy) }
+    every _, relocation in @waiting { not @order.may_start(relocation, is_busy) }
   }
 
-  retry = @urgent.first_ready(is_retry: true)?.block
-  other = @first_other(is_busy)
-  if is_after_retry { other else retry } else { retry else other }
+  @order.next(is_busy)
 }
 
-// Returns the first block that may start, leaving out the urgent retries.
-fn Backlog.first_other(self, is_busy: Bool) -> Block? {
-  if @urgent.first_ready(is_retry: false) is some(rank) { return rank.block }
-  if is_busy { return none }
-  (due, block) = try @ordinary.first()?.key
-  if due <= @urgent.now { block } else { none }
-}
-
-// Returns the earliest time at which a relocation of either kind is due.
-pub fn Backlog.next_due(self) -> MonotonicTime? {
-  urgent_due = @urgent.soonest()?.due
-  (ordinary_due, _) = @ordinary.first()?.key else return urgent_due
-  min(urgent_due else ordinary_due, ordinary_due)
-}
+pub fn Backlog.pass_turn(edit self, relocation: Relocation) { @order.pass_turn(relocation) }
 
 pub fn Backlog.dequeue(edit self, block: Block) -> Ticket {
   proved require @waiting.has(block)
 
   relocation = @waiting.swap_remove(block) else panic("only a waiting block is dequeued")
-  if relocation.is_urgent() {
-    @urgent.remove(relocation.rank())
-  } else {
-    _ = @ordinary.remove((relocation.due, block))
-  }
-
+  @order.remove(relocation)
   Ticket { relocation }
 }
 
@@ -285,35 +214,6 @@ pub fn Backlog.take_finished(edit self) -> List<Move> {
   replace(edit @finished, [])
 }
 
-// Lists the urgent moves that have never failed, the urgent retries, and then the ordinary moves.
 pub fn Backlog.pending(self) -> List<Move> {
-  @turns().map(((due, block)) => @waiting[block].as_move(:pending(due)))
-}
-
-fn Backlog.turns(self) -> List<(MonotonicTime, Block)> {
-  claim every turn in result { @waiting.get(turn.1)?.due == turn.0 }
-  claim every block, relocation in @waiting { result.has((relocation.due, block)) }
-  claim every i in 0..result.size {
-    every j in 0..i { @is_ahead(result[j].1, result[i].1) }
-  }
-
-  urgent_turns = @urgent.ranks().map(rank => (rank.due, rank.block))
-  ordinary_turns = @ordinary.keys()
-  prove every turn in ordinary_turns { @waiting.get(turn.1)?.is_urgent() == false }
-  prove every i in 0..urgent_turns.size {
-    every j in 0..i { @is_ahead(urgent_turns[j].1, urgent_turns[i].1) }
-  }
-
-  prove every i in 0..ordinary_turns.size {
-    every j in 0..i { @is_ahead(ordinary_turns[j].1, ordinary_turns[i].1) }
-  }
-
-  urgent_turns + ordinary_turns
-}
-
-// Whether both blocks are waiting, and the relocation of `block` goes before that of `other`.
-pub spec fn Backlog.is_ahead(self, block: Block, other: Block) -> Bool {
-  @waiting.get(block) is some(sooner)
-    and @waiting.get(other) is some(following)
-    and sooner.goes_before(following)
+  @order.slots(proof_only(@waiting)).map(((due, block)) => @waiting[block].as_move(:pending(due)))
 }

@@ -3,7 +3,6 @@
 import ./handlers { SealedHandler }
 import ./moves { Move, Reading, Retry, Status }
 import ./retry { RetryPolicy }
-import ./urgent { Rank }
 
 pub data Relocation {
   reading: Reading,
@@ -15,34 +14,6 @@ pub data Relocation {
 }
 
 pub fn Relocation.is_urgent(self) -> Bool { @urgent_level is not none }
-
-// The failure may have come before it became urgent.
-pub fn Relocation.is_urgent_retry(self) -> Bool { @is_urgent() and @retry is not none }
-
-pub fn Relocation.rank(self) -> Rank {
-  // Retries go by when they're due alone, so that none can keep getting ahead of another.
-  is_retry = @is_urgent_retry()
-  negated_count = if is_retry { 0 } else { -@worst_count }
-  Rank { is_retry, negated_count, due: @due, block: @reading.block }
-}
-
-// Whether this is listed before `other`. That's also the order in which they run, if both are
-// urgent retries or neither is. It's the rule that `rank` has to agree with.
-pub spec fn Relocation.goes_before(self, other: Relocation) -> Bool {
-  is_new = @retry is none
-  if @is_urgent() != other.is_urgent() { return @is_urgent() }
-  if @is_urgent() and is_new != (other.retry is none) { return is_new }
-  if @is_urgent() and is_new and @worst_count != other.worst_count {
-    return @worst_count > other.worst_count
-  }
-
-  (@due, @reading.block) < (other.due, other.reading.block)
-}
-
-// Whether it may start in a run that began at `began`, once any busy gap has passed.
-pub spec fn Relocation.may_start(self, began: MonotonicTime, is_busy: Bool) -> Bool {
-  @due <= began and (@is_urgent() or not is_busy)
-}
 
 pub fn Relocation.as_move(self, take status: Status) -> Move {
   claim result.reading == @reading and result.retry == @retry and result.status == old status

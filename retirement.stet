@@ -11,6 +11,7 @@ import ./backlog { Backlog }
 import ./gap { GapTimer }
 import ./handlers { SealedHandler }
 import ./moves
+import ./order { is_ahead, side_of }
 import ./relocation { Relocation }
 import ./retry
 
@@ -60,18 +61,14 @@ claim never uses Backlog.mark_moved except [Queue.report_moved]
 claim never uses Backlog.take_finished except [Queue.take_finished]
 
 // It's unique because a copy would run each relocation a second time.
-pub unique type Queue {
-  backlog: Backlog,
-  gap_timer: GapTimer,
-  is_after_retry: Bool = false,  // Whether the last attempt was at an urgent retry.
-}
+pub unique type Queue { backlog: Backlog, gap_timer: GapTimer }
   claim every pub method {
     @backlog.policy == (old @backlog).policy and @gap_timer.gap == (old @gap_timer).gap
   }
 
   // Only a run changes the start of the gap, or whose turn it is.
   claim every pub method except [run_while_idle] {
-    @gap_timer == old @gap_timer and @is_after_retry == old @is_after_retry
+    @gap_timer == old @gap_timer and @backlog.order.turn == (old @backlog).order.turn
   }
 
   // Only a run or a notice changes the record of what has been moved.
@@ -190,6 +187,11 @@ data Known {
 
 // Drops the block's move if it's for other data, and the reading is of what the block holds now.
 fn Queue.drop_move_for_old_data(edit self, reading: Reading) -> Known {
+  claim result.is_pending
+    == (@backlog.waiting.get(reading.block)?.reading.generation == reading.generation)
+  claim @backlog.has_lost_none_of(old @backlog)
+  claim @backlog.only_changed(reading.block, old @backlog)
+
   scheduled_in = @backlog.waiting.get(reading.block)?.reading.generation else return Known {}
   if scheduled_in == reading.generation { return Known { is_pending: true } }
 
@@ -347,41 +349,47 @@ pub fn Queue.run_while_idle(edit self, limit: Int? = none) uses Clock, Drive, ta
 
   // No move jumps the queue.
   claim before Queue.attempt(queue, block, is_busy) {
-    last Backlog.begin_run(_, began) returned _
-      and queue.backlog.is_next(block, began, is_busy, queue.is_after_retry)
+    queue.backlog.order.is_next(queue.backlog.waiting, block, is_busy)
   }
 
-  // Whatever the order is, an urgent move that's due never waits behind an ordinary one, unless it
-  // has failed and the last attempt was at an urgent retry too.
+  // Whatever the order is, an urgent move that's ready never waits behind an ordinary one, unless
+  // it has failed and the turn is the other side's.
   claim before Queue.attempt(queue, block, _) {
-    last Backlog.begin_run(_, began) returned _ and every _, other in queue.backlog.waiting {
-      if other.is_urgent() and other.due <= began {
+    every _, other in queue.backlog.waiting {
+      if other.is_urgent() and other.due <= queue.backlog.order.run_began {
         queue.backlog.waiting[block].is_urgent()
-          or (other.retry is not none and queue.is_after_retry)
+          or (other.retry is not none and queue.backlog.order.turn == :others)
       }
     }
   }
 
   // Nor does either side go twice in a row while the other has a move that may start.
   claim before Queue.attempt(queue, block, is_busy) {
-    last Backlog.begin_run(_, began) returned _ and every _, other in queue.backlog.waiting {
-      if other.may_start(began, is_busy) and other.is_urgent_retry() != queue.is_after_retry {
-        queue.backlog.waiting[block].is_urgent_retry() != queue.is_after_retry
+    every _, other in queue.backlog.waiting {
+      if queue.backlog.order.may_start(other, is_busy)
+          and side_of(other) == queue.backlog.order.turn {
+        side_of(queue.backlog.waiting[block]) == queue.backlog.order.turn
       }
     }
   }
 
-  // In those three claims, `began` is one reading of the clock.
+  // In those three claims, `run_began` is one reading of the clock.
   claim Backlog.begin_run.calls.size <= 1
-  claim before Backlog.begin_run(_, began) { last Clock.monotonic() returned now and now == began }
+  claim before Backlog.begin_run(_, run_began) {
+    last Clock.monotonic() returned now and now == run_began
+  }
+
+  claim before Queue.attempt(queue, _, _) {
+    last Backlog.begin_run(_, run_began) returned _ and queue.backlog.order.run_began == run_began
+  }
 
   // Unless it's canceled or at its limit, it only leaves a move that was due if the drive is busy.
   // Even then, it only leaves an urgent one if there's no gap, or the gap hasn't passed.
   claim (tasks.Tasks.canceled returned true)
     or (limit is some(most) and run_handler.calls.size >= most)
-    or any Clock.monotonic() returned began {
+    or any Clock.monotonic() returned run_began {
       every _, relocation in @backlog.waiting {
-        relocation.due > began
+        relocation.due > run_began
           or (last Drive.is_idle() returned false
             and last Clock.monotonic() returned now
             and not (relocation.is_urgent() and @gap_timer.is_past_gap(now)))
@@ -394,12 +402,12 @@ pub fn Queue.run_while_idle(edit self, limit: Int? = none) uses Clock, Drive, ta
   if limit is some(most) and most <= 0 { return }
 
   // A retry falls due after this time, so a failing move can't keep the call from returning.
-  started = Clock.monotonic()
-  @backlog.begin_run(started)
+  run_began = Clock.monotonic()
+  @backlog.begin_run(run_began)
   var attempts = 0
-  while limit != attempts and @backlog.has_due() {
+  while limit != attempts and @backlog.has_ready() {
     invariant attempts == run_handler.calls.size and if limit is some(most) { attempts <= most }
-    invariant @backlog.urgent.now == started
+    invariant @backlog.order.run_began == run_began
     invariant @has_latest_gap_and_turn(old self)
     invariant @backlog.has_lost_none_of(old @backlog)
     invariant @backlog.has_as_many_as(old @backlog)
@@ -419,7 +427,7 @@ pub fn Queue.run_while_idle(edit self, limit: Int? = none) uses Clock, Drive, ta
     if tasks.is_canceled() { return }
     is_busy = not Drive.is_idle()
     if is_busy and not @gap_timer.has_passed(Clock.monotonic()) { return }
-    block = @backlog.next_turn(is_busy, @is_after_retry) else return
+    block = @backlog.next(is_busy) else return
     if @attempt(block, is_busy) { attempts += 1 }
   }
 }
@@ -432,7 +440,7 @@ spec fn Queue.has_latest_gap_and_turn(self, earlier: Queue) -> Bool {
 }
 
 spec fn Queue.has_gap_and_turn_of(self, other: Queue) -> Bool {
-  @gap_timer == other.gap_timer and @is_after_retry == other.is_after_retry
+  @gap_timer == other.gap_timer and @backlog.order.turn == other.backlog.order.turn
 }
 
 // Whether each waiting relocation is as it was in `earlier`, or as an attempt at it left it.
@@ -504,9 +512,9 @@ fn Queue.attempt(edit self, block: Block, is_busy: Bool) -> Bool {
 
   // An attempt counts as what its move was when it started, and a drop doesn't count.
   claim if run_handler called {
-    @is_after_retry == (tried.is_urgent() and tried.retry is not none)
+    (@backlog.order.turn == :others) == (tried.is_urgent() and tried.retry is not none)
   } else {
-    @is_after_retry == old @is_after_retry
+    @backlog.order.turn == earlier.order.turn
   }
 
   claim if @backlog.waiting.get(block) is some(next) {
@@ -517,7 +525,8 @@ fn Queue.attempt(edit self, block: Block, is_busy: Bool) -> Bool {
     other == block or @backlog.moved_in.get(other) == earlier.moved_in.get(other)
   }
 
-  claim @backlog.urgent.now == earlier.urgent.now and @gap_timer.gap == (old @gap_timer).gap
+  claim @backlog.order.run_began == earlier.order.run_began
+  claim @gap_timer.gap == (old @gap_timer).gap
   claim @backlog.only_changed(block, old @backlog)
   claim @backlog.has_lost_none_of(old @backlog)
   claim @backlog.has_as_many_as(old @backlog)
@@ -531,7 +540,7 @@ fn Queue.attempt(edit self, block: Block, is_busy: Bool) -> Bool {
     return false
   }
 
-  @is_after_retry = ticket.relocation.is_urgent_retry()
+  @backlog.pass_turn(ticket.relocation)
   run_handler(ticket.relocation) catch failure {
     // The delay and the gap count from now, so that a slow failure doesn't use them up.
     ended = Clock.monotonic()
@@ -572,7 +581,7 @@ pub fn Queue.next_due(self) -> MonotonicTime? {
       and any _, relocation in @backlog.waiting { due == relocation.due }
   }
 
-  @backlog.next_due()
+  @backlog.order.next_due()
 }
 
 // Returns when the next move may start if the drive is busy, which may be in the past. It's none if
@@ -594,7 +603,7 @@ pub fn Queue.next_busy_start(self) -> MonotonicTime? {
   }
 
   gap_end = try @gap_timer.end()
-  due = try @backlog.urgent.soonest()?.due
+  due = try @backlog.order.next_urgent_due()
   max(due, gap_end)
 }
 
@@ -617,7 +626,7 @@ pub fn Queue.pending(self) -> List<Move> {
   }
 
   claim every i in 1..result.size {
-    @backlog.is_ahead(result[i - 1].reading.block, result[i].reading.block)
+    is_ahead(@backlog.waiting, result[i - 1].reading.block, result[i].reading.block)
   }
 
   @backlog.pending()
