@@ -1,7 +1,7 @@
 // The queue's state, and the only code that can change it. It doesn't touch the drive or the clock.
 
 import ./moves { Block, Generation, Move, Reading, Retry }
-import ./order { Order }
+import ./order { Order, Side, side_of }
 import ./relocation { Relocation }
 import ./retry { RetryPolicy }
 
@@ -95,10 +95,17 @@ pub spec fn Backlog.only_changed(self, block: Block, earlier: Backlog) -> Bool {
   }
 }
 
+// Whether every move, pending, finished or remembered, is just as it was in `earlier`.
+pub spec fn Backlog.has_same_moves_as(self, earlier: Backlog) -> Bool {
+  identical(@waiting, earlier.waiting)
+    and identical(@finished, earlier.finished)
+    and identical(@moved_in, earlier.moved_in)
+}
+
 // Sets the time by which a relocation has to be due to be ready.
 pub fn Backlog.begin_run(edit self, run_began: MonotonicTime) {
   claim @order.run_began == run_began and @order.turn == (old @order).turn
-  claim identical(@waiting, old @waiting) and identical(@finished, old @finished)
+  claim @has_same_moves_as(old self)
 
   @order.begin_run(run_began)
 }
@@ -110,10 +117,10 @@ pub fn Backlog.has_ready(self) -> Bool {
   @next(is_busy: false) is not none
 }
 
-// Returns the block whose relocation goes next, or none if none may start.
-pub fn Backlog.next(self, is_busy: Bool) -> Block? {
-  claim if result is some(block) {
-    @order.is_next(@waiting, block, is_busy)
+// Returns the side and the block that go next, or none if none may start.
+pub fn Backlog.next(self, is_busy: Bool) -> (Side, Block)? {
+  claim if result is some((side, block)) {
+    @order.is_next(@waiting, block, is_busy) and side == side_of(@waiting[block])
   } else {
     every _, relocation in @waiting { not @order.may_start(relocation, is_busy) }
   }
@@ -121,7 +128,7 @@ pub fn Backlog.next(self, is_busy: Bool) -> Block? {
   @order.next(is_busy)
 }
 
-pub fn Backlog.pass_turn(edit self, relocation: Relocation) { @order.pass_turn(relocation) }
+pub fn Backlog.pass_turn(edit self, from: Side) { @order.pass_turn(from) }
 
 pub fn Backlog.dequeue(edit self, block: Block) -> Ticket {
   proved require @waiting.has(block)

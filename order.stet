@@ -141,10 +141,12 @@ pub fn Order.begin_run(edit self, run_began: MonotonicTime) {
   @run_began = run_began
 }
 
-// Returns the block whose move goes next. A side with nothing that may start leaves it to the
-// other.
-pub fn Order.next(self, is_busy: Bool) -> Block? {
-  @first_on(@turn, is_busy) else @first_on(@turn.opposite(), is_busy)
+// Returns the side and the block that go next. If the side whose turn it is has nothing that may
+// start, the other goes.
+pub fn Order.next(self, is_busy: Bool) -> (Side, Block)? {
+  if @first_on(@turn, is_busy) is some(block) { return (@turn, block) }
+  side = @turn.opposite()
+  (side, try @first_on(side, is_busy))
 }
 
 fn Order.first_on(self, side: Side, is_busy: Bool) -> Block? {
@@ -162,10 +164,8 @@ fn Order.first_ready(self, slots: sorted.SortedMap<Slot, ()>) -> Block? {
   if due <= @run_began { block } else { none }
 }
 
-// Gives the turn to the side that this relocation isn't on, as an attempt at it starts.
-pub fn Order.pass_turn(edit self, relocation: Relocation) {
-  @turn = if kind_of(relocation) == :urgent_retry { :others } else { :urgent_retries }
-}
+// Takes the turn from a side that has had an attempt, and gives it to the other.
+pub fn Order.pass_turn(edit self, from: Side) { @turn = from.opposite() }
 
 // Returns the earliest time at which any move is due.
 pub fn Order.next_due(self) -> MonotonicTime? {

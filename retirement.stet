@@ -4,6 +4,8 @@
 
 pub module
 
+part running
+
 must only panic explicitly
 
 import tasks
@@ -47,15 +49,10 @@ pub type Verdict =
 // What a notice led to.
 pub type NoticeVerdict = called_off | not_pending
 
-// The claims on when a move may start are about `run_handler`, so nothing else may start one.
-claim never uses SealedHandler.run except [run_handler]
-claim never uses run_handler except [Queue.attempt]
-claim never uses Queue.attempt except [Queue.run_while_idle]
-
-// Nor may a move be added, finished or forgotten, except by the functions that claim when it is.
+// No move may be added, finished or forgotten, except by the functions that claim when it is.
 claim never uses Backlog.new except [Queue.new]
-claim never uses Backlog.enqueue except [Queue.report, Queue.attempt]
-claim never uses Backlog.dequeue except [Queue.report, Queue.report_moved, Queue.attempt]
+claim never uses Backlog.enqueue except [Queue.report, attempt_or_drop]
+claim never uses Backlog.dequeue except [Queue.report, Queue.report_moved, attempt_or_drop]
 claim never uses Backlog.call_off except [Queue.report_moved]
 claim never uses Backlog.mark_moved except [Queue.report_moved]
 claim never uses Backlog.take_finished except [Queue.take_finished]
@@ -252,323 +249,6 @@ pub fn Queue.report_moved(edit self, notice: Notice) -> NoticeVerdict uses Drive
   }
 
   if is_pending { :called_off } else { :not_pending }
-}
-
-// Runs the moves that are due. Urgent ones that have failed take turns with the others, of which
-// urgent ones go first. Before each, it lets other tasks run, and then stops if the caller's task
-// is canceled or past its deadline. It also stops if the drive is busy, unless an urgent move is
-// due and the busy gap has passed. It never waits for the gap.
-//
-// With a limit, it returns as soon as that many handlers have ended. Use that to keep a run short,
-// since a deadline also cuts short the waits of the handler that's running.
-pub fn Queue.run_while_idle(edit self, limit: Int? = none) uses Clock, Drive, tasks {
-  // A move only starts in its own generation, and once it's due.
-  claim before run_handler(relocation) {
-    last Drive.erase_generation(block) returned found
-      and block == relocation.reading.block
-      and found == relocation.reading.generation
-  }
-
-  claim before run_handler(relocation) {
-    any Clock.monotonic() returned now { relocation.due <= now }
-  }
-
-  // Only an urgent move starts on a busy drive, and only once the gap has passed.
-  claim before run_handler(relocation) {
-    last Drive.is_idle() returned true
-      or (relocation.is_urgent() and (old @gap_timer).gap is not none)
-  }
-
-  claim before Queue.attempt(_, _, is_busy) {
-    last Drive.is_idle() returned is_idle and is_busy != is_idle
-  }
-
-  claim before Queue.attempt(queue, _, is_busy) {
-    if is_busy {
-      last Clock.monotonic() returned now and queue.gap_timer.is_past_gap(now)
-    }
-  }
-
-  // The gap and the turn are as the last attempt left them, in this run or in an earlier one.
-  claim @has_latest_gap_and_turn(old self)
-  claim before Queue.attempt(queue, _, _) { queue.has_latest_gap_and_turn(old self) }
-
-  // Those answers are fresh. The drive is asked again after each move and after each wait, so no
-  // other task on this core gets in between the answers and the start.
-  claim before run_handler(_) {
-    after Queue.attempt(_, _, _) returned _ {
-      Drive.is_idle called and Drive.erase_generation called
-    }
-  }
-
-  claim before run_handler(_) {
-    after let_others_run() returned _ { Drive.is_idle called and Drive.erase_generation called }
-  }
-
-  claim never uses tasks except [SealedHandler.run, let_others_run, tasks.is_canceled, Drive]
-
-  // It never keeps the core for two moves in a row, so the host and a cancel can always get in.
-  claim before Queue.attempt(_, _, _) {
-    after Queue.attempt(_, _, _) returned _ { tasks.Tasks.sleep called }
-  }
-
-  // No move starts in a task that was canceled during the wait, or before it.
-  claim before run_handler(_) { let_others_run called }
-  claim before run_handler(_) {
-    after let_others_run() returned _ { tasks.Tasks.canceled returned false }
-  }
-
-  // It never starts more handlers than its limit, and doesn't linger once that many have ended.
-  claim if limit is some(most) { run_handler.calls.size <= max(most, 0) }
-  claim before let_others_run() {
-    if limit is some(most) { run_handler.calls.size < most }
-  }
-
-  claim if limit is some(most) and most <= 0 { identical(self, old self) }
-
-  // Only a move that's still pending starts, so one that was called off can't.
-  claim before run_handler(relocation) {
-    (old @backlog).waiting.get(relocation.reading.block)?.reading == relocation.reading
-  }
-
-  // No data is copied twice, whether it was moved in this run or in an earlier one.
-  claim before run_handler(relocation) {
-    (old @backlog).moved_in.get(relocation.reading.block) != relocation.reading.generation
-      and every run_handler(moved) returned _ { moved.reading.block != relocation.reading.block }
-  }
-
-  claim every run_handler(moved) returned _ {
-    @backlog.moved_in.get(moved.reading.block) == moved.reading.generation
-  }
-
-  claim @backlog.remembers_moves_of(old @backlog)
-
-  // Only its own attempt changes a move, so nothing else can reset a delay or swap a handler.
-  claim only_attempts_changed(@backlog, old @backlog)
-  claim before Queue.attempt(queue, _, _) { only_attempts_changed(queue.backlog, old @backlog) }
-
-  // No move jumps the queue.
-  claim before Queue.attempt(queue, block, is_busy) {
-    queue.backlog.order.is_next(queue.backlog.waiting, block, is_busy)
-  }
-
-  // Whatever the order is, an urgent move that's ready never waits behind an ordinary one, unless
-  // it has failed and the turn is the other side's.
-  claim before Queue.attempt(queue, block, _) {
-    every _, other in queue.backlog.waiting {
-      if other.is_urgent() and other.due <= queue.backlog.order.run_began {
-        queue.backlog.waiting[block].is_urgent()
-          or (other.retry is not none and queue.backlog.order.turn == :others)
-      }
-    }
-  }
-
-  // Nor does either side go twice in a row while the other has a move that may start.
-  claim before Queue.attempt(queue, block, is_busy) {
-    every _, other in queue.backlog.waiting {
-      if queue.backlog.order.may_start(other, is_busy)
-          and side_of(other) == queue.backlog.order.turn {
-        side_of(queue.backlog.waiting[block]) == queue.backlog.order.turn
-      }
-    }
-  }
-
-  // In those three claims, `run_began` is one reading of the clock.
-  claim Backlog.begin_run.calls.size <= 1
-  claim before Backlog.begin_run(_, run_began) {
-    last Clock.monotonic() returned now and now == run_began
-  }
-
-  claim before Queue.attempt(queue, _, _) {
-    last Backlog.begin_run(_, run_began) returned _ and queue.backlog.order.run_began == run_began
-  }
-
-  // Unless it's canceled or at its limit, it only leaves a move that was due if the drive is busy.
-  // Even then, it only leaves an urgent one if there's no gap, or the gap hasn't passed.
-  claim (tasks.Tasks.canceled returned true)
-    or (limit is some(most) and run_handler.calls.size >= most)
-    or any Clock.monotonic() returned run_began {
-      every _, relocation in @backlog.waiting {
-        relocation.due > run_began
-          or (last Drive.is_idle() returned false
-            and last Clock.monotonic() returned now
-            and not (relocation.is_urgent() and @gap_timer.is_past_gap(now)))
-      }
-    }
-
-  claim @backlog.has_lost_none_of(old @backlog)
-  claim @backlog.has_as_many_as(old @backlog)
-
-  if limit is some(most) and most <= 0 { return }
-
-  // A retry falls due after this time, so a failing move can't keep the call from returning.
-  run_began = Clock.monotonic()
-  @backlog.begin_run(run_began)
-  var attempts = 0
-  while limit != attempts and @backlog.has_ready() {
-    invariant attempts == run_handler.calls.size and if limit is some(most) { attempts <= most }
-    invariant @backlog.order.run_began == run_began
-    invariant @has_latest_gap_and_turn(old self)
-    invariant @backlog.has_lost_none_of(old @backlog)
-    invariant @backlog.has_as_many_as(old @backlog)
-    invariant @backlog.remembers_moves_of(old @backlog)
-    invariant only_attempts_changed(@backlog, old @backlog)
-    invariant every other, relocation in @backlog.waiting {
-      (old @backlog).waiting.get(other)?.reading == relocation.reading
-        and @backlog.moved_in.get(other) == (old @backlog).moved_in.get(other)
-    }
-
-    invariant every run_handler(moved) returned _ {
-      @backlog.moved_in.get(moved.reading.block) == moved.reading.generation
-        and not @backlog.waiting.has(moved.reading.block)
-    }
-
-    let_others_run()
-    if tasks.is_canceled() { return }
-    is_busy = not Drive.is_idle()
-    if is_busy and not @gap_timer.has_passed(Clock.monotonic()) { return }
-    block = @backlog.next(is_busy) else return
-    if @attempt(block, is_busy) { attempts += 1 }
-  }
-}
-
-// Whether the gap and the turn are as the last attempt left them, or as in `earlier` if none did.
-spec fn Queue.has_latest_gap_and_turn(self, earlier: Queue) -> Bool {
-  @gap_timer.gap == earlier.gap_timer.gap
-    and ((Queue.attempt never called and @has_gap_and_turn_of(earlier))
-      or (last Queue.attempt(queue, _, _) returned _ and @has_gap_and_turn_of(queue)))
-}
-
-spec fn Queue.has_gap_and_turn_of(self, other: Queue) -> Bool {
-  @gap_timer == other.gap_timer and @backlog.order.turn == other.backlog.order.turn
-}
-
-// Whether each waiting relocation is as it was in `earlier`, or as an attempt at it left it.
-spec fn only_attempts_changed(backlog: Backlog, earlier: Backlog) -> Bool {
-  every block, relocation in backlog.waiting {
-    identical(some(relocation), earlier.waiting.get(block))
-      or any Queue.attempt(queue, tried, _) returned _ {
-        tried == block and identical(some(relocation), queue.backlog.waiting.get(block))
-      }
-  }
-}
-
-// Tasks only switch at a wait, and a handler may have none. Without this, the host's task couldn't
-// make the drive busy, and no cancel could arrive, until the queue was empty.
-fn let_others_run() { _ = tasks.sleep(0s) }
-
-// Returns whether the handler started, which it does unless the move is dropped.
-fn Queue.attempt(edit self, block: Block, is_busy: Bool) -> Bool {
-  spec earlier = old @backlog
-  spec tried = earlier.waiting[block]
-
-  proved require @backlog.waiting.has(block)
-
-  // It only starts the relocation that was stored for this block, and at most once.
-  claim before run_handler(relocation) { identical(relocation, tried) }
-  claim run_handler.calls.size == if result { 1 } else { 0 }
-  claim every run_handler(moved) returned _ {
-    moved.reading.block == block
-      and @backlog.moved_in.get(block) == moved.reading.generation
-      and not @backlog.waiting.has(block)
-  }
-
-  // A move is only called completed if its handler succeeded, and is only dropped for an erase.
-  claim before Backlog.complete(_, _) { run_handler returned _ }
-  claim before Backlog.drop(_, _, found) { last Drive.erase_generation(block) returned found }
-
-  // The lists say just what happened.
-  claim if run_handler returned _ {
-    @backlog.finished == earlier.finished + [tried.as_move(:completed)]
-      and @backlog.moved_in.get(block) == tried.reading.generation
-      and not @backlog.waiting.has(block)
-  } else if run_handler failed _ {
-    @backlog.finished == earlier.finished and identical(@backlog.moved_in, earlier.moved_in)
-  } else {
-    last Drive.erase_generation(block) returned found
-      and found != tried.reading.generation
-      and @backlog.finished == earlier.finished + [tried.as_move(:dropped(found))]
-      and identical(@backlog.moved_in, earlier.moved_in)
-      and not @backlog.waiting.has(block)
-  }
-
-  // A failed move waits for its next delay, and shows the reason that its handler just gave.
-  claim after run_handler(_) failed failure {
-    @backlog.waiting.get(block) is some(next)
-      and last Clock.monotonic() returned now
-      and next.is_retry_of(tried, failure.reason, now, @backlog.policy)
-  }
-
-  // The gap counts from the end of a handler that began on a busy drive, and nothing else moves it.
-  claim if is_busy {
-    after run_handler(_) returned _ { @is_gap_new() }
-  }
-
-  claim if is_busy {
-    after run_handler(_) failed _ { @is_gap_new() }
-  }
-
-  claim (is_busy and run_handler called) or @gap_timer == old @gap_timer
-
-  // An attempt counts as what its move was when it started, and a drop doesn't count.
-  claim if run_handler called {
-    (@backlog.order.turn == :others) == (tried.is_urgent() and tried.retry is not none)
-  } else {
-    @backlog.order.turn == earlier.order.turn
-  }
-
-  claim if @backlog.waiting.get(block) is some(next) {
-    next.reading == tried.reading and identical(@backlog.moved_in, earlier.moved_in)
-  }
-
-  claim every other: Block {
-    other == block or @backlog.moved_in.get(other) == earlier.moved_in.get(other)
-  }
-
-  claim @backlog.order.run_began == earlier.order.run_began
-  claim @gap_timer.gap == (old @gap_timer).gap
-  claim @backlog.only_changed(block, old @backlog)
-  claim @backlog.has_lost_none_of(old @backlog)
-  claim @backlog.has_as_many_as(old @backlog)
-
-  ticket = @backlog.dequeue(block)
-
-  // Nothing may wait between this check and the handler, or another task could erase the block.
-  found = Drive.erase_generation(block)
-  if found != ticket.relocation.reading.generation {
-    @backlog.drop(ticket, found)
-    return false
-  }
-
-  @backlog.pass_turn(ticket.relocation)
-  run_handler(ticket.relocation) catch failure {
-    // The delay and the gap count from now, so that a slow failure doesn't use them up.
-    ended = Clock.monotonic()
-    if is_busy { @gap_timer.restart(ended) }
-    @backlog.requeue(ticket, failure.reason, ended)
-    return true
-  }
-
-  if is_busy { @gap_timer.restart(Clock.monotonic()) }
-  @backlog.complete(ticket)
-  true
-}
-
-spec fn Queue.is_gap_new(self) -> Bool {
-  last Clock.monotonic() returned now and @gap_timer.since == now
-}
-
-fn run_handler(relocation: Relocation) {
-  claim before SealedHandler.run(handler) { identical(handler, relocation.handler) }
-  claim SealedHandler.run.calls.size == 1
-
-  // Its outcome is the handler's own.
-  claim if succeeds { SealedHandler.run returned _ }
-  claim if fails MoveFailed { reason } {
-    any SealedHandler.run(_) failed failure { failure.reason == reason }
-  }
-
-  relocation.handler.run()
 }
 
 // Returns when the next move may run, which may be in the past, or none if nothing is pending.
