@@ -189,14 +189,9 @@ pub fn Order.slots(self, waiting: ProofOnly<Map<Block, Relocation>>) -> List<Slo
   claim every block, relocation in waiting { result.has((relocation.due, block)) }
   claim is_in_order(waiting, result)
 
-  ranks = @new_urgent.values().sorted()
-  new_urgent = ranks.map(rank => (rank.due, rank.block))
+  new_urgent = @new_urgent.values().sorted().map(rank => (rank.due, rank.block))
   urgent_retries = @urgent_retries.keys()
   ordinary = @ordinary.keys()
-  prove every rank: Rank { ranks.has(rank) == @has_rank(rank) }
-  prove every i in 0..ranks.size {
-    every j in 0..i { ranks[j] < ranks[i] }
-  }
 
   prove every slot in new_urgent { is_at(waiting, slot, :new_urgent) }
   prove every slot in urgent_retries { is_at(waiting, slot, :urgent_retry) }
