@@ -1,6 +1,6 @@
 // Moves data off flash blocks whose corrected-bit counts have climbed, while the drive is idle.
 // Urgent moves go first, and may also be let through on a busy drive, with a gap between them. Once
-// they've failed, they take turns with the others.
+// they've failed, they take turns with the others. `Queue.run_while_idle` is in running.stet.
 
 pub module
 
@@ -82,7 +82,7 @@ pub fn Queue.new(policy: RetryPolicy, busy_gap: BusyGap? = none) -> Queue {
   Queue { backlog: Backlog(policy), gap_timer: GapTimer(busy_gap) }
 }
 
-// Takes the result of a patrol read. If the block needs moving, `relocate` is kept until its turn.
+// Takes the result of a patrol read. If the block needs moving, `relocate` is kept for its move.
 // A reading of a rewritten block also drops any move for its old data, whatever the answer is.
 // Calling a handler needs `tasks`, so leaving that out of `uses` keeps one from starting here.
 pub fn Queue.report(edit self, reading: Reading, take relocate: Handler) -> Verdict
