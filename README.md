@@ -21,7 +21,7 @@ fn keep_house() {
   while not tasks.is_canceled() {
     for notice in Inbox.take_notices() { _ = queue.report_moved(notice) }
     for reading in Inbox.take_readings() {
-      _ = queue.report(reading, () => relocate(reading.block))
+      _ = queue.report(reading, () => relocate(reading))
     }
 
     queue.run_while_idle(limit: 1)
@@ -33,9 +33,14 @@ fn keep_house() {
   }
 }
 
-fn relocate(block: Block) {
+// This handler waits, so it has to check again that its block hasn't been erased.
+fn relocate(reading: Reading) {
   if tasks.sleep(20ms) != :woke { fail MoveFailed { reason: "canceled" } }
-  if not Flash.copy_to_spare(block) { fail MoveFailed { reason: "program error" } }
+  if Drive.erase_generation(reading.block) != reading.generation {
+    fail MoveFailed { reason: "erased during the move" }
+  }
+
+  if not Flash.copy_to_spare(reading.block) { fail MoveFailed { reason: "program error" } }
 }
 
 // Your other tasks leave their readings and notices here.
